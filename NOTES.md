@@ -1,0 +1,15 @@
+# Notes
+
+## Open questions about the spec
+- **May a rate be a fraction?** The spec doesn't say. We allow it, as a whole number per so many ticks, and never round. Given values and constants are whole numbers.
+- **May a value change at a known time, or only a rate?** We allow both, since tanks get refilled.
+- **What is a field's value before the first one given?** It has none. We refuse the question, and don't extend the rate backward.
+- **What if no rule matches?** The user has to give an outcome for that.
+
+## Rules that must always hold
+1. The timeline says, at every tick that I asked about, what evaluating the rules at that tick would say: the outcome of the first rule that holds.
+2. If I sleep until the next change, I miss nothing. If I'm told that there is none, the outcome never changes.
+3. I'm never woken for nothing: the outcome at a change differs from the one just before it.
+4. An equality that falls between two ticks never fires.
+5. A field moves at exactly the rates that I gave, and a change never alters its past.
+6. A misspelled field, or one that has no value yet, is refused and never guessed.
