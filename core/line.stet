@@ -1,0 +1,51 @@
+// Straight lines over time, and the ticks at which they cross zero. The arithmetic is on big
+// integers, since a rate times a tick times a period can outgrow even an i128.
+
+import big { Integer }
+
+// A moment, in whatever unit of time the caller chooses.
+pub type Tick = Int
+
+pub const last_tick: Tick = Int.max_value()
+
+pub data Line { intercept: Integer, slope: Integer }
+
+// A line's sign, which is -1, 0 or 1, and the last tick through which it keeps that sign.
+pub data SignRun { sign: Int, last: Tick }
+
+pub spec fn Line.height(self, tick: Int) -> Int { @intercept.value() + @slope.value() * tick }
+
+pub spec fn sign_of(number: Int) -> Int {
+  if number < 0 { -1 } else if number == 0 { 0 } else { 1 }
+}
+
+pub fn Line.through(tick: Tick, height: Integer, take slope: Integer) -> Line {
+  claim result.slope.value() == (old slope).value()
+  claim result.height(tick) == height.value()
+
+  Line { intercept: height.sub(slope.mul_int(tick)), slope }
+}
+
+pub fn Line.at(self, tick: Tick) -> Integer {
+  claim result.value() == @height(tick)
+
+  @intercept.add(@slope.mul_int(tick))
+}
+
+// Solves for how long the line keeps the sign that it has at `first`.
+pub fn Line.sign_run(self, first: Tick) -> SignRun {
+  claim first <= result.last
+  claim every tick in first..=result.last { sign_of(@height(tick)) == result.sign }
+  claim result.last == last_tick or sign_of(@height(result.last + 1)) != result.sign
+
+  sign = @at(first).sign()
+  if @slope.is_zero() or @slope.sign() == sign { return SignRun { sign, last: last_tick } }
+  if sign == 0 { return SignRun { sign, last: first } }
+
+  // The line is heading for zero, and reaches it at -intercept / slope.
+  root = @intercept.neg().div_rem_floor(@slope) else panic("the slope isn't zero")
+  before_root = if root.remainder.is_zero() { root.quotient.sub_int(1) } else { root.quotient }
+
+  // The root is after `first`, so if it isn't a tick at all, it's beyond the last one.
+  SignRun { sign, last: before_root.to_int() else last_tick }
+}
