@@ -32,6 +32,18 @@ pub fn Line.at(self, tick: Tick) -> Integer {
   @intercept.add(@slope.mul_int(tick))
 }
 
+pub fn Line.times(self, factor: Int) -> Line {
+  claim every tick: Tick { result.height(tick) == @height(tick) * factor }
+
+  Line { intercept: @intercept.mul_int(factor), slope: @slope.mul_int(factor) }
+}
+
+pub fn Line.minus(self, other: Line) -> Line {
+  claim every tick: Tick { result.height(tick) == @height(tick) - other.height(tick) }
+
+  Line { intercept: @intercept.sub(other.intercept), slope: @slope.sub(other.slope) }
+}
+
 // Solves for how long the line keeps the sign that it has at `first`.
 pub fn Line.sign_run(self, first: Tick) -> SignRun {
   claim first <= result.last
