@@ -6,10 +6,13 @@ pub module
 import ./core/comparison { check_values, evaluate }
 import ./core/line
 import ./core/quantity
-import ./core/rule
+import ./core/rule { winner_from }
 
 // A moment, in whatever unit of time you choose. Any Int will do.
 pub type Tick = line.Tick
+
+// The end of time, as far as this package looks.
+pub const last_tick: Tick = line.last_tick
 
 // A value that moves steadily, at a rate that may change at known ticks.
 pub type Quantity = quantity.Quantity
@@ -34,6 +37,12 @@ pub type NotStarted = comparison.NotStarted
 // The first rule that holds gives the outcome, and `otherwise` is the outcome when none does.
 pub data Rules<Outcome: Owned + Copy + Equal> { ordered: List<Rule<Outcome>>, otherwise: Outcome }
 
+// The outcome becomes `outcome` at the tick `at`.
+pub data Change<Outcome: Owned> { at: Tick, outcome: Outcome }
+
+// The outcome at every tick from `first` through `last`.
+pub data Span<Outcome: Owned> { first: Tick, last: Tick, outcome: Outcome }
+
 // One side of a comparison, as in `field("level").below(constant(100))`.
 pub fn field(name: Str) -> Term { :field(name) }
 
@@ -52,6 +61,12 @@ pub spec fn Rules.outcome(self, fields: Fields, tick: Int) -> Outcome {
   }
 }
 
+// The span has at least one tick, and gives the right outcome for each.
+pub spec fn Rules.agrees_with(self, span: Span<Outcome>, fields: Fields) -> Bool {
+  span.first <= span.last
+    and every tick in span.first..=span.last { @outcome(fields, tick) == span.outcome }
+}
+
 // Evaluates the rules directly, at one tick.
 pub fn Rules.outcome_at(self, fields: Fields, tick: Tick) -> Outcome
     fails UnknownField | NotStarted {
@@ -66,6 +81,62 @@ pub fn Rules.outcome_at(self, fields: Fields, tick: Tick) -> Outcome
   }
 
   @otherwise
+}
+
+// Finds the earliest tick after `now` whose outcome differs from the one at `now`. Returns none if
+// the outcome never changes.
+pub fn Rules.next_change(self, fields: Fields, now: Tick) -> Change<Outcome>?
+    fails UnknownField | NotStarted {
+  spec current = @outcome(fields, now)
+
+  claim succeeds == @has_values(fields, now)
+  claim if succeeds and result is some(change) {
+    now < change.at
+      and change.outcome == @outcome(fields, change.at)
+      and change.outcome != current
+      and every tick in now..change.at { @outcome(fields, tick) == current }
+  }
+
+  claim if succeeds and result is none {
+    every tick in now..=last_tick { @outcome(fields, tick) == current }
+  }
+
+  claim terminates
+
+  @check_fields(fields, now)
+  span = @longest_span(fields, now, last_tick)
+  if span.last == last_tick { return none }
+  Change { at: span.last + 1, outcome: @span_to_crossing(fields, span.last + 1).outcome }
+}
+
+// Goes from one crossing to the next, until the outcome changes or `limit` is reached.
+fn Rules.longest_span(self, fields: Fields, first: Tick, limit: Tick) -> Span<Outcome> {
+  proved require @has_values(fields, first), first <= limit
+  claim result.first == first and result.last <= limit and @agrees_with(result, fields)
+  claim result.last == limit or @outcome(fields, result.last + 1) != result.outcome
+
+  var span = @span_to_crossing(fields, first)
+  while span.last < limit {
+    invariant span.first == first and @agrees_with(span, fields)
+    decreases limit - span.last
+
+    next = @span_to_crossing(fields, span.last + 1)
+    if next.outcome != span.outcome { return span }
+    span.last = next.last
+  }
+
+  span.last = limit
+  span
+}
+
+// The outcome at `first`, up to the next crossing or change in a field that could alter it.
+fn Rules.span_to_crossing(self, fields: Fields, first: Tick) -> Span<Outcome> {
+  proved require @has_values(fields, first)
+  claim result.first == first and @agrees_with(result, fields)
+
+  winner = winner_from(@ordered, fields, first)
+  outcome = if winner.index is some(index) { @ordered[index].outcome } else { @otherwise }
+  Span { first, last: winner.last, outcome }
 }
 
 // This checks even the rules that aren't reached, so that a misspelled field is refused at once,

@@ -107,6 +107,20 @@ pub fn evaluate(comparison: Comparison, fields: Fields, tick: Tick) -> Bool {
   comparison.relation.accepts(comparison.gap_from(fields, tick).line.at(tick).sign())
 }
 
+// Whether something holds, and a tick through which that's sure to stay so. It may stay so longer.
+pub data Verdict { holds: Bool, last: Tick }
+
+// The verdict lasts until the two sides meet, part or cross, or either has a change.
+pub fn verdict_from(comparison: Comparison, fields: Fields, first: Tick) -> Verdict {
+  proved require comparison.has_values(fields, first)
+  claim first <= result.last
+  claim every tick in first..=result.last { comparison.is_true(fields, tick) == result.holds }
+
+  gap = comparison.gap_from(fields, first)
+  run = gap.line.sign_run(first)
+  Verdict { holds: comparison.relation.accepts(run.sign), last: min(run.last, gap.last) }
+}
+
 // Says whether the relation holds when its left side minus its right has this sign.
 fn Relation.accepts(self, sign: Int) -> Bool {
   match self {

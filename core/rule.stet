@@ -1,6 +1,7 @@
 // Ordered rules, and which of them applies.
 
-import ./comparison { Comparison, Fields }
+import ./comparison { Comparison, Fields, Verdict, verdict_from }
+import ./line { Tick, last_tick }
 
 // A rule holds when all of its comparisons do, so one that has none always holds.
 pub data Rule<Outcome: Owned> { when: List<Comparison>, outcome: Outcome }
@@ -11,4 +12,63 @@ pub spec fn Rule.has_values(self, fields: Fields, tick: Int) -> Bool {
 
 pub spec fn Rule.is_true(self, fields: Fields, tick: Int) -> Bool {
   every part in @when { part.is_true(fields, tick) }
+}
+
+fn Rule.verdict(self, fields: Fields, first: Tick) -> Verdict {
+  proved require @has_values(fields, first)
+  claim first <= result.last
+  claim every tick in first..=result.last { @is_true(fields, tick) == result.holds }
+
+  var last = last_tick
+  for index, part in @when {
+    invariant first <= last
+    invariant every earlier in 0..index {
+      every tick in first..=last { @when[earlier].is_true(fields, tick) }
+    }
+
+    verdict = verdict_from(part, fields, first)
+    if not verdict.holds { return verdict }
+    last = min(last, verdict.last)
+  }
+
+  Verdict { holds: true, last }
+}
+
+// The position of the first rule that holds, if any does, and a tick through which that's sure to
+// stay so.
+pub data Winner { index: Size?, last: Tick }
+
+pub spec fn wins<Outcome: Owned>(
+  index: Size?,
+  rules: [Rule<Outcome>],
+  fields: Fields,
+  tick: Int,
+) -> Bool {
+  match index {
+    some(at) => at < rules.size
+      and rules[at].is_true(fields, tick)
+      and every earlier in 0..at { not rules[earlier].is_true(fields, tick) }
+    none => every rule in rules { not rule.is_true(fields, tick) }
+  }
+}
+
+pub fn winner_from<Outcome: Owned>(rules: [Rule<Outcome>], fields: Fields, first: Tick) -> Winner {
+  proved require every rule in rules { rule.has_values(fields, first) }
+  claim first <= result.last
+  claim if result.index is some(index) { index < rules.size }
+  claim every tick in first..=result.last { wins(result.index, rules, fields, tick) }
+
+  var last = last_tick
+  for index, rule in rules {
+    invariant first <= last
+    invariant every earlier in 0..index {
+      every tick in first..=last { not rules[earlier].is_true(fields, tick) }
+    }
+
+    verdict = rule.verdict(fields, first)
+    last = min(last, verdict.last)
+    if verdict.holds { return Winner { index, last } }
+  }
+
+  Winner { index: none, last }
 }

@@ -1,4 +1,6 @@
-import crossings { Fields, NotStarted, Quantity, Rule, Rules, UnknownField, constant, field }
+import crossings {
+  Change, Fields, NotStarted, Quantity, Rule, Rules, UnknownField, constant, field, last_tick,
+}
 
 type Status = empty | low | fine
 
@@ -45,4 +47,51 @@ test "a misspelled field is refused, even in a rule that isn't reached" {
 test "a tick before a field's start is refused" {
   fields = tank(Quantity(at: 10, value: 100))
   expect tank_rules().outcome_at(fields, 9) fails NotStarted { name: "level", start: 10 }
+}
+
+test "the next change is the first whole tick past the crossing" {
+  fields = tank(Quantity(at: 0, value: 100, rate: -3))
+  expect tank_rules().next_change(fields, now: 0) == Change { at: 27, outcome: Status.low }
+  expect tank_rules().next_change(fields, now: 26) == Change { at: 27, outcome: Status.low }
+  expect tank_rules().next_change(fields, now: 27) == Change { at: 34, outcome: Status.empty }
+  expect tank_rules().next_change(fields, now: 34) is none
+}
+
+test "a refill at the tick of a crossing puts it off" {
+  var level = Quantity(at: 0, value: 100, rate: -3)
+  level.set_value(at: 27, value: 100)
+  expect tank_rules().next_change(tank(level), now: 0)?.at == 54
+
+  level.set_rate(at: 53, rate: 0)
+  expect tank_rules().next_change(tank(level), now: 0) is none
+}
+
+test "a rule that takes over with the same outcome is no change" {
+  var rules = tank_rules()
+  rules.ordered.push(Rule { when: [field("level").below(constant(50))], outcome: :fine })
+  expect rules.next_change(tank(Quantity(at: 0, value: 100, rate: -3)), now: 0)?.at == 27
+}
+
+fn level_is(target: Int) -> Rules<Bool> {
+  Rules {
+    ordered: [Rule { when: [field("level").equal_to(constant(target))], outcome: true }],
+    otherwise: false,
+  }
+}
+
+test "an equality fires for one tick if it falls on one, and otherwise never" {
+  fields = tank(Quantity(at: 0, value: 100, rate: -3))
+  expect level_is(49).next_change(fields, now: 0) == Change { at: 17, outcome: true }
+  expect level_is(49).next_change(fields, now: 17) == Change { at: 18, outcome: false }
+  expect level_is(50).next_change(fields, now: 0) is none
+}
+
+test "a change is found at the very last tick, and not beyond it" {
+  first_tick = Int.min_value()
+  fields = tank(Quantity(at: first_tick, value: first_tick, rate: 1))
+  expect level_is(last_tick).next_change(fields, now: first_tick)?.at == last_tick
+  expect level_is(last_tick).next_change(fields, now: last_tick) is none
+
+  late = tank(Quantity(at: 0, value: -1, rate: 1))
+  expect level_is(last_tick).next_change(late, now: 0) is none
 }
