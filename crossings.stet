@@ -67,6 +67,20 @@ pub spec fn Rules.agrees_with(self, span: Span<Outcome>, fields: Fields) -> Bool
     and every tick in span.first..=span.last { @outcome(fields, tick) == span.outcome }
 }
 
+// The spans run from `from` through `through`, with no gap or overlap.
+pub spec fn covers<Outcome: Owned>(spans: [Span<Outcome>], from: Int, through: Int) -> Bool {
+  if spans.size == 0 { return through < from }
+
+  spans[0].first == from
+    and spans[spans.size - 1].last == through
+    and every index in 1..spans.size { spans[index].first == spans[index - 1].last + 1 }
+}
+
+// No span has the same outcome as the one before it.
+pub spec fn neighbors_differ<Outcome: Owned + Equal>(spans: [Span<Outcome>]) -> Bool {
+  every index in 1..spans.size { spans[index].outcome != spans[index - 1].outcome }
+}
+
 // Evaluates the rules directly, at one tick.
 pub fn Rules.outcome_at(self, fields: Fields, tick: Tick) -> Outcome
     fails UnknownField | NotStarted {
@@ -107,6 +121,42 @@ pub fn Rules.next_change(self, fields: Fields, now: Tick) -> Change<Outcome>?
   span = @longest_span(fields, now, last_tick)
   if span.last == last_tick { return none }
   Change { at: span.last + 1, outcome: @span_to_crossing(fields, span.last + 1).outcome }
+}
+
+// Lists the outcomes from the tick `from` through the tick `through`, in order, with one span for
+// each stretch of the same outcome. The list is empty if `through` is before `from`.
+pub fn Rules.timeline(
+  self,
+  fields: Fields,
+  from: Tick,
+  through: Tick = last_tick,
+) -> List<Span<Outcome>> fails UnknownField | NotStarted {
+  claim succeeds == @has_values(fields, from)
+  claim if succeeds { covers(result, from, through) and neighbors_differ(result) }
+  claim if succeeds {
+    every span in result { @agrees_with(span, fields) }
+  }
+
+  claim terminates
+
+  @check_fields(fields, from)
+  var spans = List<Span<Outcome>>(), first = from
+  if through < from { return spans }
+
+  loop {
+    invariant from <= first <= through
+      and covers(spans, from, first - 1)
+      and neighbors_differ(spans)
+    invariant every span in spans { @agrees_with(span, fields) }
+    invariant if spans.last() is some(latest) { latest.outcome != @outcome(fields, first) }
+    decreases through - first
+
+    span = @longest_span(fields, first, through)
+    last = span.last
+    spans.push(span)
+    if last == through { return spans }
+    first = last + 1
+  }
 }
 
 // Goes from one crossing to the next, until the outcome changes or `limit` is reached.

@@ -1,5 +1,5 @@
 import crossings {
-  Change, Fields, NotStarted, Quantity, Rule, Rules, UnknownField, constant, field, last_tick,
+  Change, Fields, NotStarted, Quantity, Rule, Rules, Span, UnknownField, constant, field, last_tick,
 }
 
 type Status = empty | low | fine
@@ -42,11 +42,15 @@ test "a misspelled field is refused, even in a rule that isn't reached" {
   rules.ordered.push(Rule { when: [field("levle").above(constant(90))], outcome: :fine })
   fields = tank(Quantity(at: 0, value: 0))
   expect rules.outcome_at(fields, 0) fails UnknownField { name: "levle" }
+  expect rules.next_change(fields, 0) fails UnknownField { name: "levle" }
+  expect rules.timeline(fields, 0) fails UnknownField { name: "levle" }
 }
 
 test "a tick before a field's start is refused" {
   fields = tank(Quantity(at: 10, value: 100))
   expect tank_rules().outcome_at(fields, 9) fails NotStarted { name: "level", start: 10 }
+  expect tank_rules().next_change(fields, 9) fails NotStarted { name: "level", start: 10 }
+  expect tank_rules().timeline(fields, 9) fails NotStarted { name: "level", start: 10 }
 }
 
 test "the next change is the first whole tick past the crossing" {
@@ -94,4 +98,31 @@ test "a change is found at the very last tick, and not beyond it" {
 
   late = tank(Quantity(at: 0, value: -1, rate: 1))
   expect level_is(last_tick).next_change(late, now: 0) is none
+}
+
+test "a timeline runs to the last tick, unless it's given an end" {
+  var level = Quantity(at: 0, value: 100, rate: -3)
+  level.set_rate(at: 40, rate: 10)
+  expect tank_rules().timeline(tank(level), from: 0) == [
+    Span { first: 0, last: 26, outcome: Status.fine },
+    Span { first: 27, last: 33, outcome: Status.low },
+    Span { first: 34, last: 42, outcome: Status.empty },
+    Span { first: 43, last: 43, outcome: Status.low },
+    Span { first: 44, last: last_tick, outcome: Status.fine },
+  ]
+
+  expect tank_rules().timeline(tank(level), from: 30, through: 34) == [
+    Span { first: 30, last: 33, outcome: Status.low },
+    Span { first: 34, last: 34, outcome: Status.empty },
+  ]
+}
+
+test "a timeline of no ticks is empty" {
+  expect tank_rules().timeline(tank(Quantity(at: 0, value: 5)), from: 3, through: 2).is_empty()
+}
+
+test "with no rules, one span covers all of time" {
+  rules = Rules<Status> { ordered: [], otherwise: :fine }
+  whole = Span { first: Int.min_value(), last: last_tick, outcome: Status.fine }
+  expect rules.timeline(Fields(), from: Int.min_value()) == [whole]
 }
