@@ -6,7 +6,7 @@ pub module
 import ./core/comparison { check_values, evaluate }
 import ./core/line
 import ./core/quantity
-import ./core/rule { winner_from }
+import ./core/rule { Verdicts, are_right_from, winner_from }
 
 // A moment, in whatever unit of time you choose. Any Int will do.
 pub type Tick = line.Tick
@@ -118,9 +118,13 @@ pub fn Rules.next_change(self, fields: Fields, now: Tick) -> Change<Outcome>?
   claim terminates
 
   @check_fields(fields, now)
-  span = @longest_span(fields, now, last_tick)
+  var known = Verdicts.filled(@ordered.size, none)
+  span = @longest_span(fields, now, last_tick, edit known)
   if span.last == last_tick { return none }
-  Change { at: span.last + 1, outcome: @span_to_crossing(fields, span.last + 1).outcome }
+  Change {
+    at: span.last + 1,
+    outcome: @span_to_crossing(fields, span.last + 1, edit known).outcome,
+  }
 }
 
 // Lists the outcomes from the tick `from` through the tick `through`, in order, with one span for
@@ -143,15 +147,17 @@ pub fn Rules.timeline(
   var spans = List<Span<Outcome>>(), first = from
   if through < from { return spans }
 
+  var known = Verdicts.filled(@ordered.size, none)
   loop {
     invariant from <= first <= through
       and covers(spans, from, first - 1)
       and neighbors_differ(spans)
     invariant every span in spans { @agrees_with(span, fields) }
     invariant if spans.last() is some(latest) { latest.outcome != @outcome(fields, first) }
+    invariant are_right_from(known, @ordered, fields, first)
     decreases through - first
 
-    span = @longest_span(fields, first, through)
+    span = @longest_span(fields, first, through, edit known)
     last = span.last
     spans.push(span)
     if last == through { return spans }
@@ -160,17 +166,27 @@ pub fn Rules.timeline(
 }
 
 // Goes from one crossing to the next, until the outcome changes or `limit` is reached.
-fn Rules.longest_span(self, fields: Fields, first: Tick, limit: Tick) -> Span<Outcome> {
+fn Rules.longest_span(
+  self,
+  fields: Fields,
+  first: Tick,
+  limit: Tick,
+  edit known: Verdicts,
+) -> Span<Outcome> {
   proved require @has_values(fields, first), first <= limit
+  proved require are_right_from(known, @ordered, fields, first)
   claim result.first == first and result.last <= limit and @agrees_with(result, fields)
   claim result.last == limit or @outcome(fields, result.last + 1) != result.outcome
+  claim are_right_from(known, @ordered, fields, result.last + 1)
+  claim terminates
 
-  var span = @span_to_crossing(fields, first)
+  var span = @span_to_crossing(fields, first, edit known)
   while span.last < limit {
     invariant span.first == first and @agrees_with(span, fields)
+    invariant are_right_from(known, @ordered, fields, span.last + 1)
     decreases limit - span.last
 
-    next = @span_to_crossing(fields, span.last + 1)
+    next = @span_to_crossing(fields, span.last + 1, edit known)
     if next.outcome != span.outcome { return span }
     span.last = next.last
   }
@@ -180,11 +196,17 @@ fn Rules.longest_span(self, fields: Fields, first: Tick, limit: Tick) -> Span<Ou
 }
 
 // The outcome at `first`, up to the next crossing or change in a field that could alter it.
-fn Rules.span_to_crossing(self, fields: Fields, first: Tick) -> Span<Outcome> {
-  proved require @has_values(fields, first)
+fn Rules.span_to_crossing(
+  self,
+  fields: Fields,
+  first: Tick,
+  edit known: Verdicts,
+) -> Span<Outcome> {
+  proved require @has_values(fields, first), are_right_from(known, @ordered, fields, first)
   claim result.first == first and @agrees_with(result, fields)
+  claim are_right_from(known, @ordered, fields, first)
 
-  winner = winner_from(@ordered, fields, first)
+  winner = winner_from(@ordered, fields, first, edit known)
   outcome = if winner.index is some(index) { @ordered[index].outcome } else { @otherwise }
   Span { first, last: winner.last, outcome }
 }

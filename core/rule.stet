@@ -52,20 +52,48 @@ pub spec fn wins<Outcome: Owned>(
   }
 }
 
-pub fn winner_from<Outcome: Owned>(rules: [Rule<Outcome>], fields: Fields, first: Tick) -> Winner {
+// The latest verdict on each rule, if it has had one. A search moves forward in time, and only
+// solves a rule again once its verdict has run out.
+pub type Verdicts = List<Verdict?>
+
+pub spec fn are_right_from<Outcome: Owned>(
+  known: [Verdict?],
+  rules: [Rule<Outcome>],
+  fields: Fields,
+  first: Int,
+) -> Bool {
+  known.size == rules.size and every index in 0..rules.size {
+    if known[index] is some(verdict) {
+      every tick in first..=verdict.last { rules[index].is_true(fields, tick) == verdict.holds }
+    }
+  }
+}
+
+pub fn winner_from<Outcome: Owned>(
+  rules: [Rule<Outcome>],
+  fields: Fields,
+  first: Tick,
+  edit known: Verdicts,
+) -> Winner {
   proved require every rule in rules { rule.has_values(fields, first) }
-  claim first <= result.last
+  proved require are_right_from(known, rules, fields, first)
+  claim first <= result.last and are_right_from(known, rules, fields, first)
   claim if result.index is some(index) { index < rules.size }
   claim every tick in first..=result.last { wins(result.index, rules, fields, tick) }
 
   var last = last_tick
   for index, rule in rules {
-    invariant first <= last
+    invariant first <= last and are_right_from(known, rules, fields, first)
     invariant every earlier in 0..index {
       every tick in first..=last { not rules[earlier].is_true(fields, tick) }
     }
 
-    verdict = rule.verdict(fields, first)
+    verdict = match known[index] {
+      some(kept) if first <= kept.last => kept
+      else => rule.verdict(fields, first)
+    }
+
+    known[index] = verdict
     last = min(last, verdict.last)
     if verdict.holds { return Winner { index, last } }
   }
