@@ -3,6 +3,8 @@
 
 pub module
 
+must only panic explicitly
+
 import ./core/comparison { check_values, evaluate }
 import ./core/line
 import ./core/quantity

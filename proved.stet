@@ -1,0 +1,62 @@
+// Laws about several calls, worded as a caller sees them. This file is only here for its proofs,
+// and the package's users can't import it.
+
+import ./crossings { Fields, Period, Quantity, Rule, Rules, Span, Tick, constant, covers, field }
+
+// Whoever sleeps until the next change would have seen nothing new by polling in the meantime.
+pub proof fn sleeping_misses_nothing(rules: Rules<Text>, fields: Fields, now: Tick, poll: Tick) {
+  require rules.has_values(fields, now), now <= poll
+
+  claim rules.outcome_at(fields, poll) == rules.outcome_at(fields, now)
+    or (rules.next_change(fields, now) is some(change) and change.at <= poll)
+}
+
+pub proof fn nobody_wakes_for_nothing(rules: Rules<Text>, fields: Fields, now: Tick) {
+  require rules.has_values(fields, now)
+
+  claim if rules.next_change(fields, now) is some(change) {
+    rules.outcome_at(fields, change.at) != rules.outcome_at(fields, change.at - 1)
+  }
+}
+
+// Looking any tick up in the timeline finds a span, and gives the same as direct evaluation.
+pub fn look_up_in_timeline(
+  rules: Rules<Text>,
+  fields: Fields,
+  from: Tick,
+  through: Tick,
+  tick: Tick,
+) -> Text? {
+  require from <= tick <= through
+  claim if rules.has_values(fields, from) {
+    succeeds and result == some(rules.outcome_at(fields, tick))
+  }
+
+  spans = rules.timeline(fields, from, through)
+  proof some_span_has(spans, from, through, tick)
+  spans.first_where(span => span.first <= tick <= span.last)?.outcome
+}
+
+proof fn some_span_has(spans: [Span<Text>], from: Int, through: Int, tick: Int) {
+  require covers(spans, from, through), from <= tick <= through
+  claim any span in spans { span.first <= tick <= span.last }
+
+  final = spans[spans.size - 1]
+  if tick < final.first {
+    some_span_has(spans[..spans.size - 1], from, final.first - 1, tick)
+  }
+}
+
+// Returns the tick at which a steady level comes to equal a target. It only does so if the rate
+// takes it exactly there in a whole number of ticks.
+pub fn equality_fires_at(start: Tick, value: Int, rate: Int, per: Period, target: Int) -> Tick? {
+  require value != target
+  claim succeeds
+  claim if succeeds and result is some(tick) { rate * (tick - start) == (target - value) * per }
+
+  var fields = Fields()
+  fields["level"] = Quantity(start, value, rate, per)
+  rule = Rule<Int> { when: [field("level").equal_to(constant(target))], outcome: 1 }
+  rules = Rules<Int> { ordered: [rule], otherwise: 0 }
+  rules.next_change(fields, start)?.at
+}
