@@ -13,3 +13,12 @@
 4. An equality that falls between two ticks never fires.
 5. A field moves at exactly the rates that I gave, and a change never alters its past.
 6. A misspelled field, or one that has no value yet, is refused and never guessed.
+
+## Other rules that a user would notice
+- Several changes to a quantity at one tick apply in the order given, and rules only see the result.
+- A new value applies at its own tick. A new rate first shows in the value at the tick after.
+- A rule with no comparisons always holds.
+- Fields that no rule names are ignored, even if they haven't started.
+- A timeline that ends before it begins is empty, though its fields are still checked.
+- Time ends at the largest Int, and a crossing beyond it is no change.
+- An outcome has to equal itself. A float's NaN doesn't, so it would count as a change at every crossing.
