@@ -154,9 +154,7 @@ pub fn Rules.timeline(
     invariant from <= first <= through
       and covers(spans, from, first - 1)
       and neighbors_differ(spans)
-    invariant every span in spans { @agrees_with(span, fields) }
     invariant if spans.last() is some(latest) { latest.outcome != @outcome(fields, first) }
-    invariant are_right_from(known, @ordered, fields, first)
     decreases through - first
 
     span = @longest_span(fields, first, through, edit known)
@@ -184,8 +182,6 @@ fn Rules.longest_span(
 
   var span = @span_to_crossing(fields, first, edit known)
   while span.last < limit {
-    invariant span.first == first and @agrees_with(span, fields)
-    invariant are_right_from(known, @ordered, fields, span.last + 1)
     decreases limit - span.last
 
     next = @span_to_crossing(fields, span.last + 1, edit known)

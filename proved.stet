@@ -33,6 +33,8 @@ pub fn look_up_in_timeline(
   }
 
   spans = rules.timeline(fields, from, through)
+
+  // The timeline claims that each span is right. It has no gaps, so one of them has this tick.
   proof some_span_has(spans, from, through, tick)
   spans.first_where(span => span.first <= tick <= span.last)?.outcome
 }

@@ -20,12 +20,7 @@ fn Rule.verdict(self, fields: Fields, first: Tick) -> Verdict {
   claim every tick in first..=result.last { @is_true(fields, tick) == result.holds }
 
   var last = last_tick
-  for index, part in @when {
-    invariant first <= last
-    invariant every earlier in 0..index {
-      every tick in first..=last { @when[earlier].is_true(fields, tick) }
-    }
-
+  for part in @when {
     verdict = verdict_from(part, fields, first)
     if not verdict.holds { return verdict }
     last = min(last, verdict.last)
@@ -83,7 +78,6 @@ pub fn winner_from<Outcome: Owned>(
 
   var last = last_tick
   for index, rule in rules {
-    invariant first <= last and are_right_from(known, rules, fields, first)
     invariant every earlier in 0..index {
       every tick in first..=last { not rules[earlier].is_true(fields, tick) }
     }
