@@ -46,9 +46,17 @@ pub data Change<Outcome: Owned> { at: Tick, outcome: Outcome }
 pub data Span<Outcome: Owned> { first: Tick, last: Tick, outcome: Outcome }
 
 // One side of a comparison, as in `field("level").below(constant(100))`.
-pub fn field(name: Str) -> Term { :field(name) }
+pub fn field(name: Str) -> Term {
+  claim result is :field(named) and named == name
 
-pub fn constant(value: Int) -> Term { :constant(value) }
+  :field(name)
+}
+
+pub fn constant(value: Int) -> Term {
+  claim result == :constant(value)
+
+  :constant(value)
+}
 
 // Every field that the rules name has a value at this tick, and so at all later ones.
 pub spec fn Rules.has_values(self, fields: Fields, tick: Int) -> Bool {

@@ -1,7 +1,57 @@
 // Laws about several calls, worded as a caller sees them. This file is only here for its proofs,
 // and the package's users can't import it.
 
-import ./crossings { Fields, Period, Quantity, Rule, Rules, Span, Tick, constant, covers, field }
+import ./crossings {
+  Comparison, Fields, Period, Quantity, Rule, Rules, Span, Term, Tick, constant, covers, field,
+}
+
+// Rules whose outcome is whether one comparison holds.
+fn whether(take comparison: Comparison) -> Rules<Bool> {
+  Rules { ordered: [Rule { when: [comparison], outcome: true }], otherwise: false }
+}
+
+// The next four laws follow a comparison from the words that build it to the outcome. They don't
+// use the package's definition of what a comparison means, so they'd catch a mistake in that too.
+pub proof fn a_field_compares_with_a_constant(fields: Fields, name: Str, limit: Int, tick: Tick) {
+  claim if fields.get(name) is some(level) and level.start() <= tick {
+    compare_as(field(name), constant(limit), fields, tick, level.scaled(tick), limit * level.per)
+  }
+}
+
+pub proof fn a_constant_compares_with_a_field(fields: Fields, limit: Int, name: Str, tick: Tick) {
+  claim if fields.get(name) is some(level) and level.start() <= tick {
+    compare_as(constant(limit), field(name), fields, tick, limit * level.per, level.scaled(tick))
+  }
+}
+
+pub proof fn two_fields_compare(fields: Fields, left: Str, right: Str, tick: Tick) {
+  claim if fields.get(left) is some(a) and fields.get(right) is some(b) {
+    if a.start() <= tick and b.start() <= tick {
+      compare_as(
+        field(left),
+        field(right),
+        fields,
+        tick,
+        a.scaled(tick) * b.per,
+        b.scaled(tick) * a.per,
+      )
+    }
+  }
+}
+
+pub proof fn two_constants_compare(fields: Fields, left: Int, right: Int, tick: Tick) {
+  claim compare_as(constant(left), constant(right), fields, tick, left, right)
+}
+
+// By each of the six words, `left` compares with `right` as the number `a` does with `b`.
+spec fn compare_as(left: Term, right: Term, fields: Fields, tick: Tick, a: Int, b: Int) -> Bool {
+  whether(left.below(right)).outcome(fields, tick) == (a < b)
+    and whether(left.at_most(right)).outcome(fields, tick) == (a <= b)
+    and whether(left.equal_to(right)).outcome(fields, tick) == (a == b)
+    and whether(left.other_than(right)).outcome(fields, tick) == (a != b)
+    and whether(left.at_least(right)).outcome(fields, tick) == (a >= b)
+    and whether(left.above(right)).outcome(fields, tick) == (a > b)
+}
 
 // Whoever sleeps until the next change would have seen nothing new by polling in the meantime.
 pub proof fn sleeping_misses_nothing(rules: Rules<Text>, fields: Fields, now: Tick, poll: Tick) {

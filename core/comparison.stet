@@ -26,26 +26,38 @@ NotStarted is Shown {
 }
 
 pub fn Term.below(take self, take right: Term) -> Comparison {
+  claim result.left == old self and result.relation == :below and result.right == old right
+
   Comparison { left: self, relation: :below, right }
 }
 
 pub fn Term.at_most(take self, take right: Term) -> Comparison {
+  claim result.left == old self and result.relation == :at_most and result.right == old right
+
   Comparison { left: self, relation: :at_most, right }
 }
 
 pub fn Term.equal_to(take self, take right: Term) -> Comparison {
+  claim result.left == old self and result.relation == :equal_to and result.right == old right
+
   Comparison { left: self, relation: :equal_to, right }
 }
 
 pub fn Term.other_than(take self, take right: Term) -> Comparison {
+  claim result.left == old self and result.relation == :other_than and result.right == old right
+
   Comparison { left: self, relation: :other_than, right }
 }
 
 pub fn Term.at_least(take self, take right: Term) -> Comparison {
+  claim result.left == old self and result.relation == :at_least and result.right == old right
+
   Comparison { left: self, relation: :at_least, right }
 }
 
 pub fn Term.above(take self, take right: Term) -> Comparison {
+  claim result.left == old self and result.relation == :above and result.right == old right
+
   Comparison { left: self, relation: :above, right }
 }
 

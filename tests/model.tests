@@ -1,6 +1,8 @@
 // Compares the package with a model that steps one tick at a time, and shares none of its code.
 
-import crossings { Change, Comparison, Fields, Quantity, Relation, Rule, Rules, Span, Term }
+import crossings {
+  Change, Comparison, Fields, Quantity, Relation, Rule, Rules, Span, Term, constant, field,
+}
 import random { Rng }
 
 // Everything is small, so that ties, and changes at the same tick, are common.
@@ -94,19 +96,27 @@ fn real_fields(plans: [Plan]) -> Fields {
 
 fn Side.term(self) -> Term {
   match self {
-    :field(which) => :field("{which}")
-    :constant(value) => :constant(value)
+    :field(which) => field("{which}")
+    :constant(value) => constant(value)
+  }
+}
+
+// Builds the comparison with the words that a caller would use.
+fn Check.real(self) -> Comparison {
+  left = @left.term()
+  right = @right.term()
+  match @relation {
+    :below => left.below(right)
+    :at_most => left.at_most(right)
+    :equal_to => left.equal_to(right)
+    :other_than => left.other_than(right)
+    :at_least => left.at_least(right)
+    :above => left.above(right)
   }
 }
 
 fn PlainRule.real(self) -> Rule<Color> {
-  when = @checks.map(one => Comparison {
-    left: one.left.term(),
-    relation: one.relation,
-    right: one.right.term(),
-  })
-
-  Rule { when, outcome: @color }
+  Rule { when: @checks.map(one => one.real()), outcome: @color }
 }
 
 // Returns the number of spans.
