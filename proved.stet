@@ -99,16 +99,110 @@ proof fn some_span_has(spans: [Span<Text>], from: Int, through: Int, tick: Int) 
   }
 }
 
-// Returns the tick at which a steady level comes to equal a target. It only does so if the rate
-// takes it exactly there in a whole number of ticks.
+// The next two laws are for any two sides, whatever changes they've had. Each says both that a tie
+// on a tick fires the equality, and that nothing else does.
+pub proof fn the_next_change_is_the_first_tie(
+  left: Term,
+  right: Term,
+  fields: Fields,
+  now: Tick,
+  tick: Tick,
+) {
+  require left.has_value(fields, now), right.has_value(fields, now)
+  require not are_tied(left, right, fields, now), now <= tick
+
+  spec rules = whether(left.equal_to(right))
+
+  claim if rules.next_change(fields, now) is some(change) {
+    change.outcome and are_tied(left, right, fields, change.at)
+  }
+
+  claim if are_tied(left, right, fields, tick) {
+    rules.next_change(fields, now) is some(change) and change.at <= tick
+  }
+
+  prove rules.has_values(fields, now) and not rules.outcome(fields, now)
+  prove rules.outcome(fields, tick) == are_tied(left, right, fields, tick)
+}
+
+pub proof fn the_timeline_shows_just_the_ties(left: Term, right: Term, fields: Fields, from: Tick) {
+  require left.has_value(fields, from), right.has_value(fields, from)
+
+  claim every span in whether(left.equal_to(right)).timeline(fields, from) {
+    every tick in span.first..=span.last { span.outcome == are_tied(left, right, fields, tick) }
+  }
+}
+
+spec fn are_tied(left: Term, right: Term, fields: Fields, tick: Int) -> Bool {
+  left.numerator(fields, tick) * right.denominator(fields)
+    == right.numerator(fields, tick) * left.denominator(fields)
+}
+
+// Returns the tick at which a steady level comes to equal a target. It does so if the rate takes it
+// exactly there in a whole number of ticks, and otherwise never.
 pub fn equality_fires_at(start: Tick, value: Int, rate: Int, per: Period, target: Int) -> Tick? {
   require value != target
   claim succeeds
   claim if succeeds and result is some(tick) { rate * (tick - start) == (target - value) * per }
+  claim if succeeds {
+    every tick in start..=Int.max_value() {
+      if rate * (tick - start) == (target - value) * per { result == some(tick) }
+    }
+  }
 
   var fields = Fields()
   fields["level"] = Quantity(start, value, rate, per)
   rule = Rule<Int> { when: [field("level").equal_to(constant(target))], outcome: 1 }
   rules = Rules<Int> { ordered: [rule], otherwise: 0 }
   rules.next_change(fields, start)?.at
+}
+
+// The numbers that a caller gives for a level whose rate changes once.
+pub data Course { start: Tick, value: Int, rate: Int, per: Period, turn: Tick, later_rate: Int }
+  where start <= turn
+
+// The exact value times `per`, worked out from those numbers alone.
+spec fn Course.scaled(self, tick: Int) -> Int {
+  if tick < @turn {
+    @value * @per + @rate * (tick - @start)
+  } else {
+    @value * @per + @rate * (@turn - @start) + @later_rate * (tick - @turn)
+  }
+}
+
+spec fn Course.meets(self, other: Course, tick: Int) -> Bool {
+  @scaled(tick) * other.per == other.scaled(tick) * @per
+}
+
+fn Course.quantity(self) -> Quantity {
+  claim succeeds
+  claim if succeeds {
+    result.start() == @start
+      and result.per == @per
+      and every tick in @start..=Int.max_value() { result.scaled(tick) == @scaled(tick) }
+  }
+
+  var quantity = Quantity(@start, @value, @rate, @per)
+  quantity.set_rate(@turn, @later_rate)
+  quantity
+}
+
+// Returns the first whole tick at which two levels meet. Each has its own start, period and turn.
+pub fn levels_meet_at(a: Course, b: Course, now: Tick) -> Tick? {
+  require a.start <= now, b.start <= now
+  proved require not a.meets(b, now)
+  claim succeeds
+  claim if succeeds and result is some(tick) { now < tick and a.meets(b, tick) }
+  claim if succeeds {
+    every tick in now..=Int.max_value() {
+      if a.meets(b, tick) { result is some(found) and found <= tick }
+    }
+  }
+
+  var fields = Fields()
+  fields["a"] = a.quantity()
+  fields["b"] = b.quantity()
+  rules = whether(field("a").equal_to(field("b")))
+  prove every tick in now..=Int.max_value() { rules.outcome(fields, tick) == a.meets(b, tick) }
+  rules.next_change(fields, now)?.at
 }

@@ -90,6 +90,28 @@ test "an equality fires for one tick if it falls on one, and otherwise never" {
   expect level_is(50).next_change(fields, now: 0) is none
 }
 
+test "a level that steps over a target can still land on it after its rate changes" {
+  var level = Quantity(at: 0, value: 100, rate: -3)
+  level.set_rate(at: 20, rate: 5)
+  expect level_is(50).next_change(tank(level), now: 0) == Change { at: 22, outcome: true }
+  expect level_is(51).next_change(tank(level), now: 0) is none
+}
+
+test "two fields are only equal if they meet on a tick" {
+  rules = Rules<Bool> {
+    ordered: [Rule { when: [field("level").equal_to(field("limit"))], outcome: true }],
+    otherwise: false,
+  }
+
+  var fields = tank(Quantity(at: 0, value: 0, rate: 1, per: 2))
+  fields["limit"] = Quantity(at: -3, value: 3, rate: -1, per: 4)  // Both are 1.5 at tick 3.
+  expect rules.next_change(fields, now: 0) == Change { at: 3, outcome: true }
+
+  // These meet at tick 3 1/3. At tick 3 they'd be equal if they were rounded.
+  fields["limit"] = Quantity(at: -2, value: 3, rate: -1, per: 4)
+  expect rules.next_change(fields, now: 0) is none
+}
+
 test "a change is found at the very last tick, and not beyond it" {
   first_tick = Int.min_value()
   fields = tank(Quantity(at: first_tick, value: first_tick, rate: 1))
