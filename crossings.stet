@@ -63,6 +63,25 @@ pub spec fn Rules.has_values(self, fields: Fields, tick: Int) -> Bool {
   every rule in @ordered { rule.has_values(fields, tick) }
 }
 
+// Reading the rules in order, `name` is the first field that has no value at this tick.
+pub spec fn Rules.first_lacks(self, name: Str, fields: Fields, tick: Int) -> Bool {
+  @ordered.first_where(rule => not rule.has_values(fields, tick)) is some(rule)
+    and rule.when.first_where(part => not part.has_values(fields, tick)) is some(part)
+    and part.first_lacks(name, fields, tick)
+}
+
+// The refusal names the first field at fault, and that field wasn't given.
+pub spec fn Rules.is_unknown(self, refusal: UnknownField, fields: Fields, tick: Int) -> Bool {
+  @first_lacks(refusal.name, fields, tick) and not fields.has(refusal.name)
+}
+
+// The refusal names the first field at fault, and gives that field's start, which is still to come.
+pub spec fn Rules.is_not_started(self, refusal: NotStarted, fields: Fields, tick: Int) -> Bool {
+  @first_lacks(refusal.name, fields, tick)
+    and fields.get(refusal.name) is some(quantity)
+    and tick < refusal.start == quantity.start()
+}
+
 // What the rules mean. Every answer below is proved against this.
 pub spec fn Rules.outcome(self, fields: Fields, tick: Int) -> Outcome {
   match @ordered.find_where(rule => rule.is_true(fields, tick)) {
@@ -95,6 +114,8 @@ pub spec fn neighbors_differ<Outcome: Owned + Equal>(spans: [Span<Outcome>]) -> 
 pub fn Rules.outcome_at(self, fields: Fields, tick: Tick) -> Outcome
     fails UnknownField | NotStarted {
   claim succeeds == @has_values(fields, tick)
+  claim if fails UnknownField(refusal) { @is_unknown(refusal, fields, tick) }
+  claim if fails NotStarted(refusal) { @is_not_started(refusal, fields, tick) }
   claim if succeeds { result == @outcome(fields, tick) }
 
   @check_fields(fields, tick)
@@ -114,6 +135,8 @@ pub fn Rules.next_change(self, fields: Fields, now: Tick) -> Change<Outcome>?
   spec current = @outcome(fields, now)
 
   claim succeeds == @has_values(fields, now)
+  claim if fails UnknownField(refusal) { @is_unknown(refusal, fields, now) }
+  claim if fails NotStarted(refusal) { @is_not_started(refusal, fields, now) }
   claim if succeeds and result is some(change) {
     now < change.at
       and change.outcome == @outcome(fields, change.at)
@@ -146,6 +169,8 @@ pub fn Rules.timeline(
   through: Tick = last_tick,
 ) -> List<Span<Outcome>> fails UnknownField | NotStarted {
   claim succeeds == @has_values(fields, from)
+  claim if fails UnknownField(refusal) { @is_unknown(refusal, fields, from) }
+  claim if fails NotStarted(refusal) { @is_not_started(refusal, fields, from) }
   claim if succeeds { covers(result, from, through) and neighbors_differ(result) }
   claim if succeeds {
     every span in result { @agrees_with(span, fields) }
@@ -221,6 +246,8 @@ fn Rules.span_to_crossing(
 // and not on the day when its rule first matters.
 fn Rules.check_fields(self, fields: Fields, tick: Tick) {
   claim succeeds == @has_values(fields, tick)
+  claim if fails UnknownField(refusal) { @is_unknown(refusal, fields, tick) }
+  claim if fails NotStarted(refusal) { @is_not_started(refusal, fields, tick) }
 
   for rule in @ordered {
     for part in rule.when { check_values(part, fields, tick) }

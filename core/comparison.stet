@@ -85,6 +85,12 @@ pub spec fn Comparison.has_values(self, fields: Fields, tick: Int) -> Bool {
   @left.has_value(fields, tick) and @right.has_value(fields, tick)
 }
 
+// `name` is the side that has no value, or the left side if neither has one.
+pub spec fn Comparison.first_lacks(self, name: Str, fields: Fields, tick: Int) -> Bool {
+  side = if @left.has_value(fields, tick) { @right } else { @left }
+  side is :field(named) and named == name and not side.has_value(fields, tick)
+}
+
 // What a comparison means: it compares two exact fractions.
 pub spec fn Comparison.is_true(self, fields: Fields, tick: Int) -> Bool {
   left = @left.numerator(fields, tick) * @right.denominator(fields)
@@ -101,6 +107,15 @@ pub spec fn Comparison.is_true(self, fields: Fields, tick: Int) -> Bool {
 
 pub fn check_values(comparison: Comparison, fields: Fields, tick: Tick) {
   claim succeeds == comparison.has_values(fields, tick)
+  claim if fails UnknownField(refusal) {
+    comparison.first_lacks(refusal.name, fields, tick) and not fields.has(refusal.name)
+  }
+
+  claim if fails NotStarted(refusal) {
+    comparison.first_lacks(refusal.name, fields, tick)
+      and fields.get(refusal.name) is some(quantity)
+      and refusal.start == quantity.start()
+  }
 
   comparison.left.check_value(fields, tick)
   comparison.right.check_value(fields, tick)

@@ -55,6 +55,7 @@ pub fn Quantity.set_rate(edit self, at: Tick, rate: Int) fails OutOfOrder {
   spec before = old self
 
   claim fails == (at < before.latest_change())
+  claim if fails OutOfOrder(late) { late.at == at and late.latest == before.latest_change() }
   claim if succeeds { @continues(before, at) } else { identical(self, before) }
   claim if succeeds {
     every tick in at..=last_tick { @scaled(tick) == before.scaled(at) + rate * (tick - at) }
@@ -69,6 +70,7 @@ pub fn Quantity.set_value(edit self, at: Tick, value: Int) fails OutOfOrder {
   spec before = old self
 
   claim fails == (at < before.latest_change())
+  claim if fails OutOfOrder(late) { late.at == at and late.latest == before.latest_change() }
   claim if succeeds { @continues(before, at) } else { identical(self, before) }
   claim if succeeds {
     every tick in at..=last_tick {

@@ -1,5 +1,6 @@
 import crossings {
-  Change, Fields, NotStarted, Quantity, Rule, Rules, Span, UnknownField, constant, field, last_tick,
+  Change, Fields, NotStarted, OutOfOrder, Quantity, Rule, Rules, Span, UnknownField, constant,
+  field, last_tick,
 }
 
 type Status = empty | low | fine
@@ -51,6 +52,26 @@ test "a tick before a field's start is refused" {
   expect tank_rules().outcome_at(fields, 9) fails NotStarted { name: "level", start: 10 }
   expect tank_rules().next_change(fields, 9) fails NotStarted { name: "level", start: 10 }
   expect tank_rules().timeline(fields, 9) fails NotStarted { name: "level", start: 10 }
+}
+
+test "if several fields are at fault, the first that the rules name is refused" {
+  fields = tank(Quantity(at: 10, value: 100))
+  var rules = tank_rules()
+  rules.ordered.push(Rule { when: [field("levle").above(field("limit"))], outcome: :fine })
+  expect rules.outcome_at(fields, 9) fails NotStarted { name: "level", start: 10 }
+  expect rules.outcome_at(fields, 10) fails UnknownField { name: "levle" }
+
+  rules.ordered.reverse()
+  expect rules.outcome_at(fields, 9) fails UnknownField { name: "levle" }
+}
+
+test "a refusal's message says what's wrong" {
+  unknown = UnknownField { name: "levle" }
+  early = NotStarted { name: "level", start: 10 }
+  late = OutOfOrder { at: 4, latest: 5 }
+  expect "{unknown}" == `there is no field named "levle"`
+  expect "{early}" == `the field "level" has no value before tick 10`
+  expect "{late}" == "a change at tick 4 can't follow one at tick 5"
 }
 
 test "the next change is the first whole tick past the crossing" {
