@@ -186,7 +186,7 @@ fn Term.stretch(self, fields: Fields, first: Tick) -> Stretch {
   claim every tick in first..=result.last { result.line.height(tick) == @numerator(fields, tick) }
 
   match self {
-    :field(name) => stretch_from(fields.get(name) else panic("the field was checked"), first)
+    :field(name) => stretch_from(fields.get(name) else never, first)
     :constant(value) => {
       line = Line { intercept: Integer.from_int(value), slope: Integer.from_int(0) }
       Stretch { line, per: 1, last: last_tick }

@@ -55,7 +55,7 @@ pub fn Line.sign_run(self, first: Tick) -> SignRun {
   if sign == 0 { return SignRun { sign, last: first } }
 
   // The line is heading for zero, and reaches it at -intercept / slope.
-  root = @intercept.neg().div_rem_floor(@slope) else panic("the slope isn't zero")
+  root = @intercept.neg().div_rem_floor(@slope) else never
   before_root = if root.remainder.is_zero() { root.quotient.sub_int(1) } else { root.quotient }
 
   // The root is after `first`, so if it isn't a tick at all, it's beyond the last one.

@@ -105,7 +105,7 @@ pub fn Quantity.value_at(self, tick: Tick) -> Integer? {
 
   if tick < @start() { return none }
   scaled = stretch_from(self, tick).line.at(tick)
-  division = scaled.div_rem_floor(Integer.from_int(@per)) else panic("a period isn't zero")
+  division = scaled.div_rem_floor(Integer.from_int(@per)) else never
   division.quotient
 }
 
