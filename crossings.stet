@@ -193,7 +193,7 @@ pub fn Rules.timeline(
     span = @longest_span(fields, first, through, edit known)
     last = span.last
     spans.push(span)
-    if last == through { return spans }
+    if last >= through { return spans }
     first = last + 1
   }
 }
@@ -206,6 +206,7 @@ fn Rules.longest_span(
   limit: Tick,
   edit known: Verdicts,
 ) -> Span<Outcome> {
+  require known.size == @ordered.size
   proved require @has_values(fields, first), first <= limit
   proved require are_right_from(known, @ordered, fields, first)
   claim result.first == first and result.last <= limit and @agrees_with(result, fields)
@@ -233,6 +234,7 @@ fn Rules.span_to_crossing(
   first: Tick,
   edit known: Verdicts,
 ) -> Span<Outcome> {
+  require known.size == @ordered.size
   proved require @has_values(fields, first), are_right_from(known, @ordered, fields, first)
   claim result.first == first and @agrees_with(result, fields)
   claim are_right_from(known, @ordered, fields, first)

@@ -70,6 +70,8 @@ pub fn winner_from<Outcome: Owned>(
   first: Tick,
   edit known: Verdicts,
 ) -> Winner {
+  // `are_right_from` says this too, but a user's release needs it here to prove the index below.
+  require known.size == rules.size
   proved require every rule in rules { rule.has_values(fields, first) }
   proved require are_right_from(known, rules, fields, first)
   claim first <= result.last and are_right_from(known, rules, fields, first)
