@@ -1,7 +1,8 @@
 // Compares the package with a model that steps one tick at a time, and shares none of its code.
 
 import crossings {
-  Change, Comparison, Fields, Quantity, Relation, Rule, Rules, Span, Term, constant, field,
+  Change, Comparison, Fields, NotStarted, OutOfOrder, Quantity, Relation, Rule, Rules, Span, Term,
+  UnknownField, constant, field,
 }
 import random { Rng }
 
@@ -12,21 +13,22 @@ type Which = Int where 0 <= it <= 1
 type Color = red | amber | green
 
 type Event = rate(Small) | value(Small)
-data Plan { value: Small, rate: Small, per: Per, events: List<(Small, Event)> }
+data Plan { start: Small, value: Small, rate: Small, per: Per, events: List<(Small, Event)> }
 type Side = field(Which) | constant(Small)
 data Check { left: Side, relation: Relation, right: Side }
 
 // A long list of random checks would almost never hold.
 data PlainRule { checks: List<Check>, color: Color } where checks.size <= 3
 
-const start = -6
+const earliest = -6
 const end = 30
 
-// Each period divides 6, so every value is a whole number of sixths.
+// Each period divides 6, so every value is a whole number of sixths. Events before the start are
+// left out.
 fn Plan.sixths_at(self, target: Int) -> Int {
   var sixths: Int = @value * 6, rate: Int = @rate
-  for tick in start..=target {
-    if tick > start { sixths += rate * 6 / @per }
+  for tick in @start..=target {
+    if tick > @start { sixths += rate * 6 / @per }
     for (at, event) in @events {
       if at != tick { continue }
       match event {
@@ -63,6 +65,25 @@ fn color_at(rules: [PlainRule], plans: [Plan], tick: Int) -> Color {
   rules.first_where(rule => rule.checks.all(one => one.passes(plans, tick)))?.color else :green
 }
 
+type Refusal = unknown(UnknownField) | early(NotStarted)
+
+// A field is unknown if there's no plan for it.
+fn refusal_at(rules: [PlainRule], plans: [Plan], tick: Int) -> Refusal? {
+  for rule in rules {
+    for one in rule.checks {
+      for side in [one.left, one.right] {
+        :field(which) = side else continue
+        plan = plans.get(which) else return :unknown(UnknownField { name: "{which}" })
+        if tick < plan.start {
+          return :early(NotStarted { name: "{which}", start: plan.start })
+        }
+      }
+    }
+  }
+
+  none
+}
+
 fn stepped_timeline(rules: [PlainRule], plans: [Plan], from: Int) -> List<Span<Color>> {
   var spans = List<Span<Color>>()
   for tick in from..=end {
@@ -77,15 +98,21 @@ fn stepped_timeline(rules: [PlainRule], plans: [Plan], from: Int) -> List<Span<C
   spans
 }
 
+fn Plan.real_start(self) -> Quantity { Quantity(at: @start, value: @value, rate: @rate, per: @per) }
+
+fn apply(edit quantity: Quantity, at: Int, event: Event) {
+  match event {
+    :rate(rate) => quantity.set_rate(at, rate)
+    :value(value) => quantity.set_value(at, value)
+  }
+}
+
 fn real_fields(plans: [Plan]) -> Fields {
   var fields = Fields()
   for which, plan in plans {
-    var quantity = Quantity(at: start, value: plan.value, rate: plan.rate, per: plan.per)
+    var quantity = plan.real_start()
     for (at, event) in plan.events.sorted_by(dated => dated.0) {
-      match event {
-        :rate(rate) => quantity.set_rate(at, rate)
-        :value(value) => quantity.set_value(at, value)
-      }
+      if at >= plan.start { apply(edit quantity, at, event) }
     }
 
     fields["{which}"] = quantity
@@ -119,9 +146,13 @@ fn PlainRule.real(self) -> Rule<Color> {
   Rule { when: @checks.map(one => one.real()), outcome: @color }
 }
 
+fn real_rules(plain: [PlainRule]) -> Rules<Color> {
+  Rules { ordered: plain.map(rule => rule.real()), otherwise: :green }
+}
+
 // Returns the number of spans.
 fn compare_with_stepping(plain: [PlainRule], plans: [Plan], from: Int) -> Int {
-  rules = Rules<Color> { ordered: plain.map(rule => rule.real()), otherwise: :green }
+  rules = real_rules(plain)
   fields = real_fields(plans)
   spans = stepped_timeline(plain, plans, from)
   expect rules.timeline(fields, from, end) == spans
@@ -146,12 +177,71 @@ fn compare_with_stepping(plain: [PlainRule], plans: [Plan], from: Int) -> Int {
 }
 
 test "every answer agrees with stepping" (rules: List<PlainRule>, plans: [Plan; 2], from: Small) {
-  _ = compare_with_stepping(rules, plans, from)
+  _ = compare_with_stepping(rules, plans.map(plan => Plan { ..plan, start: earliest }), from)
+}
+
+// Asks at each tick until the model has an answer, and then compares the answers from there on.
+// Returns the refusals that came first.
+fn compare_from_before_the_start(plain: [PlainRule], plans: [Plan]) -> List<Refusal> {
+  rules = real_rules(plain)
+  fields = real_fields(plans)
+  var refusals = List<Refusal>()
+  for tick in earliest - 1..=end {
+    refusal = refusal_at(plain, plans, tick) else {
+      _ = compare_with_stepping(plain, plans, tick)
+      break
+    }
+
+    expect refusal_of(() => { _ = rules.outcome_at(fields, tick) }) == refusal
+    expect refusal_of(() => { _ = rules.next_change(fields, tick) }) == refusal
+    expect refusal_of(() => { _ = rules.timeline(fields, tick, end) }) == refusal
+    expect refusal_of(() => { _ = rules.timeline(fields, tick, tick - 1) }) == refusal
+    refusals.push(refusal)
+  }
+
+  refusals
+}
+
+fn refusal_of(ask: fn() fails UnknownField | NotStarted) -> Refusal? {
+  ask() catch failure {
+    return match failure {
+      UnknownField(unknown) => :unknown(unknown)
+      NotStarted(early) => :early(early)
+    }
+  }
+
+  none
+}
+
+test "fields that start late or are missing agree with stepping" (
+  rules: List<PlainRule>,
+  plans: [Plan; 2],
+) {
+  _ = compare_from_before_the_start(rules, plans.first_items(each(0..=2)))
+}
+
+test "changes in any order are refused, or agree with stepping" (plan: Plan) {
+  var quantity = plan.real_start(), accepted = Plan { ..plan, events: [] }, latest = plan.start
+  for (at, event) in plan.events {
+    if at < latest {
+      expect apply(edit quantity, at, event) fails refusal and refusal == OutOfOrder { at, latest }
+    } else {
+      apply(edit quantity, at, event)
+      accepted.events.push((at, event))
+      latest = at
+    }
+  }
+
+  expect quantity.start() == plan.start and quantity.latest_change() == latest
+  expect quantity.value_at(plan.start - 1) is none
+  for tick in plan.start..=end {
+    expect quantity.value_at(tick)?.to_int() == accepted.sixths_at(tick).floor_div(6)
+  }
 }
 
 fn random_small(edit rng: Rng) -> Small { rng.below(13) - 6 }
 
-fn random_plan(edit rng: Rng) -> Plan {
+fn random_plan(edit rng: Rng, start: Small) -> Plan {
   events = List<(Small, Event)>.filled_by(rng.below(7), _ => {
     number = random_small(edit rng)
     event: Event = if rng.below(2) == 0 { :rate(number) } else { :value(number) }
@@ -159,6 +249,7 @@ fn random_plan(edit rng: Rng) -> Plan {
   })
 
   Plan {
+    start,
     value: random_small(edit rng),
     rate: random_small(edit rng),
     per: rng.below(3) + 1,
@@ -186,11 +277,28 @@ test "busy timelines agree with stepping" {
   var rng = random.new(1), busy = 0
   for _ in 0..2000 {
     rules = List.filled_by(5, _ => random_rule(edit rng))
-    plans = List.filled_by(2, _ => random_plan(edit rng))
-    if compare_with_stepping(rules, plans, start) >= 6 { busy += 1 }
+    plans = List.filled_by(2, _ => random_plan(edit rng, earliest))
+    if compare_with_stepping(rules, plans, earliest) >= 6 { busy += 1 }
   }
 
   expect busy >= 100
+}
+
+test "busy fields with different starts agree with stepping" {
+  var rng = random.new(2), both_refused = 0
+  for _ in 0..1000 {
+    rules = List.filled_by(5, _ => random_rule(edit rng))
+    plans = List.filled_by(2, _ => {
+      start = random_small(edit rng)
+      random_plan(edit rng, start)
+    })
+
+    // One field is refused until it starts, and then the other is.
+    refusals = compare_from_before_the_start(rules, plans)
+    if refusals.first() != refusals.last() { both_refused += 1 }
+  }
+
+  expect both_refused >= 100
 }
 
 data Motion { value: Int, rate: Int, per: crossings.Period, turns_at: Int, later_rate: Int }
