@@ -1,0 +1,227 @@
+// Compares the package with a model for numbers that are too large to step through. The model adds
+// up each value from the numbers given, and finds crossings by bisection instead of solving for
+// them. It shares only `big` with the package.
+
+import big { Integer }
+import crossings {
+  Change, Comparison, Fields, Period, Quantity, Relation, Rule, Rules, Span, constant, field,
+}
+
+import random { Rng }
+
+type Which = Int where 0 <= it <= 1
+type Color = red | amber | green
+type Event = rate(Int) | value(Int)
+
+// The earliest of a plan's ticks is its start, so that any generated ticks will do.
+data Plan { at: Int, value: Int, rate: Int, per: Period, events: List<(Int, Event)> }
+  where events.size <= 4
+
+type Side = field(Which) | constant(Int)
+data Check { left: Side, relation: Relation, right: Side }
+data PlainRule { checks: List<Check>, color: Color } where checks.size <= 2
+data World { rules: List<PlainRule>, plans: [Plan; 2] } where rules.size <= 4
+
+const end_of_time = Int.max_value()
+
+fn Plan.start(self) -> Int { min(@at, @events.map(dated => dated.0).min() else @at) }
+
+fn Plan.in_order(self) -> List<(Int, Event)> { @events.sorted_by(dated => dated.0) }
+
+fn moved(rate: Int, from: Int, to: Int) -> Integer {
+  Integer.from_int(to).sub_int(from).mul_int(rate)
+}
+
+// The exact value is this over `per`.
+fn Plan.numerator_at(self, tick: Int) -> Integer {
+  var total = Integer.from_int(@value).mul_int(@per), rate = @rate, since = @start()
+  for (at, event) in @in_order() {
+    if at > tick { break }
+    total = total.add(moved(rate, since, at))
+    since = at
+    match event {
+      :rate(new_rate) => rate = new_rate
+      :value(value) => total = Integer.from_int(value).mul_int(@per)
+    }
+  }
+
+  total.add(moved(rate, since, tick))
+}
+
+fn Plan.rounded_at(self, tick: Int) -> Integer? {
+  @numerator_at(tick).div_rem_floor(Integer.from_int(@per))?.quotient
+}
+
+fn World.fraction_at(self, side: Side, tick: Int) -> (Integer, Int) {
+  match side {
+    :field(which) => (@plans[which].numerator_at(tick), @plans[which].per)
+    :constant(value) => (Integer.from_int(value), 1)
+  }
+}
+
+// Returns -1, 0 or 1, as the left side is below, equal to or above the right.
+fn World.order_at(self, check: Check, tick: Int) -> Int {
+  (left, left_per) = @fraction_at(check.left, tick)
+  (right, right_per) = @fraction_at(check.right, tick)
+  left.mul_int(right_per).compare(right.mul_int(left_per))
+}
+
+table allows(relation: Relation, order: Int) -> Bool {
+  :below or :at_most or :other_than  | -1 => true
+  :at_most or :equal_to or :at_least | 0  => true
+  :above or :at_least or :other_than | 1  => true
+  _                                  | _  => false
+}
+
+fn World.color_at(self, tick: Int) -> Color {
+  @rules.first_where(rule => {
+    rule.checks.all(check => allows(check.relation, @order_at(check, tick)))
+  })?.color else :green
+}
+
+fn midway(low: Int, high: Int) -> Int { Int((i128(low) + i128(high)) >> 1) }
+
+// The ticks after `first`, through `last`, at which the two sides change order. With no event in
+// between, both move in straight lines, so an order that has been left never comes back.
+fn World.crossings(self, check: Check, first: Int, last: Int) -> List<Int> {
+  if @order_at(check, first) == @order_at(check, last) { return [] }
+  if first + 1 == last { return [last] }
+
+  middle = midway(first, last)
+  @crossings(check, first, middle) + @crossings(check, middle, last)
+}
+
+// Every tick from `from` on at which the outcome might be new, in order.
+fn World.turning_points(self, from: Int) -> List<Int> {
+  events = @plans.flat_map(plan => plan.events.map(dated => dated.0))
+  var firsts = ([from] + events.filter(at => at > from)).sorted()
+  firsts.dedup()
+
+  var ticks = copy firsts
+  for index, first in firsts {
+    last = if firsts.get(index + 1) is some(next) { next - 1 } else { end_of_time }
+    for rule in @rules {
+      for check in rule.checks { ticks.append(@crossings(check, first, last)) }
+    }
+  }
+
+  ticks.sorted()
+}
+
+fn World.timeline(self, from: Int) -> List<Span<Color>> {
+  var spans = List<Span<Color>>()
+  for tick in @turning_points(from) {
+    color = @color_at(tick)
+    if spans.last()?.outcome == color { continue }
+    if not spans.is_empty() { spans[spans.size - 1].last = tick - 1 }
+    spans.push(Span { first: tick, last: end_of_time, outcome: color })
+  }
+
+  spans
+}
+
+fn Plan.real(self) -> Quantity {
+  var quantity = Quantity(at: @start(), value: @value, rate: @rate, per: @per)
+  for (at, event) in @in_order() {
+    match event {
+      :rate(rate) => quantity.set_rate(at, rate)
+      :value(value) => quantity.set_value(at, value)
+    }
+  }
+
+  quantity
+}
+
+fn Side.term(self) -> crossings.Term {
+  match self {
+    :field(which) => field("{which}")
+    :constant(value) => constant(value)
+  }
+}
+
+fn PlainRule.real(self) -> Rule<Color> {
+  when = @checks.map(check => Comparison {
+    left: check.left.term(),
+    relation: check.relation,
+    right: check.right.term(),
+  })
+
+  Rule { when, outcome: @color }
+}
+
+// Compares from `tick` on, or from when both fields have started. Returns the timeline.
+fn compare_with_bisection(world: World, tick: Int) -> List<Span<Color>> {
+  from = max(tick, max(world.plans[0].start(), world.plans[1].start()))
+  rules = Rules<Color> { ordered: world.rules.map(rule => rule.real()), otherwise: :green }
+  level = world.plans[0].real()
+  fields: Fields = Map.of_pairs([("0", level), ("1", world.plans[1].real())])
+  spans = world.timeline(from)
+  expect rules.timeline(fields, from) == spans
+
+  for index, span in spans {
+    change = spans.get(index + 1).map(next => Change { at: next.first, outcome: next.outcome })
+    for now in [span.first, midway(span.first, span.last), span.last] {
+      expect level.value_at(now) == world.plans[0].rounded_at(now)
+      expect rules.outcome_at(fields, now) == span.outcome
+      expect rules.next_change(fields, now) == change
+      expect rules.timeline(fields, from, now) == spans[..index] + [Span { ..span, last: now }]
+    }
+  }
+
+  spans
+}
+
+test "with any numbers, every answer agrees with bisection" (world: World, tick: Int) {
+  _ = compare_with_bisection(world, tick)
+}
+
+// Each number of bits is as likely as any other.
+fn random_number(edit rng: Rng) -> Int { Int.wrap(rng.next()) >> rng.below(64) }
+
+fn random_plan(edit rng: Rng) -> Plan {
+  events = List<(Int, Event)>.filled_by(rng.below(5), _ => {
+    number = random_number(edit rng)
+    event: Event = if rng.below(2) == 0 { :rate(number) } else { :value(number) }
+    (random_number(edit rng), event)
+  })
+
+  Plan {
+    at: random_number(edit rng),
+    value: random_number(edit rng),
+    rate: random_number(edit rng),
+    per: if rng.below(2) == 0 { 1 } else { max(random_number(edit rng) & Int.max_value(), 1) },
+    events,
+  }
+}
+
+// Where it can, this takes as its constant a value that the field has at some tick, since large
+// numbers would seldom tie by chance.
+fn random_check(edit rng: Rng, plans: [Plan]) -> Check {
+  which = rng.below(2)
+  reached = plans[which].rounded_at(random_number(edit rng))?.to_int()
+  right: Side = if reached is some(value) and rng.below(3) > 0 {
+    :constant(value)
+  } else {
+    :field(1 - which)
+  }
+
+  Check { left: :field(which), relation: Relation.all[rng.below(6)], right }
+}
+
+// The generated numbers above are mostly small or extreme, and seldom cross in between.
+test "busy timelines with large numbers agree with bisection" {
+  var rng = random.new(3), busy = 0, far_ties = 0
+  for _ in 0..3000 {
+    plans = [random_plan(edit rng), random_plan(edit rng)]
+    rules = List.filled_by(4, _ => PlainRule {
+      checks: List.filled_by(rng.below(2) + 1, _ => random_check(edit rng, plans)),
+      color: Color.all[rng.below(3)],
+    })
+
+    spans = compare_with_bisection(World { rules, plans }, Int.min_value())
+    if spans.size >= 4 { busy += 1 }
+    if spans.any(span => span.first == span.last and span.first > 1 << 32) { far_ties += 1 }
+  }
+
+  expect busy >= 200 and far_ties >= 40
+}
