@@ -16,6 +16,9 @@ pub type Tick = line.Tick
 // The end of time, as far as this package looks.
 pub const last_tick: Tick = line.last_tick
 
+// The claims below that run through `last_tick` leave out no later Int.
+claim last_tick == Int.max_value()
+
 // A value that moves steadily, at a rate that may change at known ticks.
 pub type Quantity = quantity.Quantity
 

@@ -53,6 +53,27 @@ spec fn compare_as(left: Term, right: Term, fields: Fields, tick: Tick, a: Int, 
     and whether(left.above(right)).outcome(fields, tick) == (a > b)
 }
 
+// The package's claims all rest on `Rules.outcome`. This says what direct evaluation gives without
+// it.
+pub fn first_rule_wins(rules: Rules<Text>, fields: Fields, tick: Tick) -> Text {
+  spec ordered = rules.ordered
+
+  claim if succeeds {
+    every index in 0..ordered.size {
+      if ordered[index].is_true(fields, tick) {
+        result == ordered[index].outcome
+          or any earlier in 0..index { ordered[earlier].is_true(fields, tick) }
+      }
+    }
+  }
+
+  claim if succeeds {
+    result == rules.otherwise or any rule in ordered { rule.is_true(fields, tick) }
+  }
+
+  rules.outcome_at(fields, tick)
+}
+
 // Whoever sleeps until the next change would have seen nothing new by polling in the meantime.
 pub proof fn sleeping_misses_nothing(rules: Rules<Text>, fields: Fields, now: Tick, poll: Tick) {
   require rules.has_values(fields, now), now <= poll
