@@ -19,7 +19,6 @@
 - A new value applies at its own tick. A new rate first shows in the value at the tick after.
 - A rule with no comparisons always holds.
 - Fields that no rule names are ignored, even if they haven't started.
-- If several fields are missing or haven't started, the refusal is for the first that the rules name, reading each from left to right.
 - A timeline that ends before it begins is empty, though its fields are still checked.
 - Time ends at the largest Int, and a crossing beyond it is no change.
 - An outcome has to equal itself. A float's NaN doesn't, so it would count as a change at every crossing.

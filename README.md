@@ -57,18 +57,37 @@ The first rule whose comparisons all hold gives the outcome. For "or", give two 
 | `next_change(fields, now)` | The earliest later tick with a different outcome, and that outcome, or none if it never changes. |
 | `timeline(fields, from, through = last_tick)` | One span for each stretch of the same outcome. Both ends are included. |
 
-Each fails with `UnknownField` if any rule names a field that you didn't give, and with `NotStarted` if it names one that starts after the first tick asked about.
+Each fails with `UnknownField` if any rule names a field that you didn't give, and with `NotStarted` if it names one that starts after the first tick asked about. If several fields are at fault, it fails for the first that the rules name, reading each from left to right.
 
 The time taken depends on the rules, changes and crossings, and not on the number of ticks between them. Each change or crossing looks over the rules up to the one that holds. In bench/main.stet, a timeline took 0.4 s for 3 rules and a million changes, 0.2 s for 10,000 rules that take over in turn, and 0.7 s for 1,000 rules and 10,000 changes.
 
 ## What's proved
+- `field`, `constant`, `below` and the other five words build the comparison that they name, between fields and constants in any combination.
 - Direct evaluation gives the outcome of the first rule that holds, on the fields' exact values.
 - A timeline covers the ticks asked for, with no gap or overlap, and agrees with direct evaluation at every one. Neighboring spans have different outcomes.
 - The next change is the earliest tick with a different outcome. If there is none, the outcome stays the same through the largest Int.
-- A steady level only fires an equality with a constant if it reaches it exactly on a tick.
-- A quantity follows the values and rates that it was given. A change leaves its past alone, and one that's refused alters nothing.
-- A question is refused exactly when a rule names a field that has no value at its first tick. Both searches come to an end.
+- An equality holds at just the ticks at which its sides are exactly equal, so one that falls between two ticks never fires, and one that falls on a tick isn't missed. That goes for two fields too, whatever changes they've had.
+- A quantity follows the values and rates that it was given, and `value_at` rounds that down. A change leaves its past alone.
+- A change is refused exactly when it's dated before the latest one, or before the start. It then alters nothing, and `OutOfOrder` gives both ticks.
+- A question is refused exactly when a rule names a field that has no value at its first tick. The refusal names the first such field, as `UnknownField` if it wasn't given, and otherwise as `NotStarted` with its start.
+- Both searches come to an end. No index, sum, division or lookup in the package's own code can fail.
 
-The proofs are checked for outcomes of Int and Text, rely on the claims of Stet's `big` and std, and are about calls that don't panic. No index or sum in the package can fail. Three assertions are checked at run time: two that a divisor isn't zero, and one that a field that was found is still there.
+The claims are beside the code, and the laws about several calls are in proved.stet.
 
-Only tested are that `below` and the like build the comparison that they name, and what a failure holds. Tests also compare all three calls with a model that steps a tick at a time. Speed is only measured.
+### Where the proofs stop
+- They're checked for outcomes of Int, Text, Bool and the demo's variants, and not for every type. They don't carry over to an outcome that differs from itself, such as a float's NaN.
+- They rely on the claims of Stet's `big` and std, and are about calls that return. They don't rule out running out of memory, or a panic inside those libraries.
+- They say nothing of how long a call takes. Speed is only measured, by bench/main.stet.
+
+## What's tested
+Only tested are the failures' messages and the defaults of `rate`, `per` and `through`. No rule above depends on a check at run time.
+
+| Where | What it checks |
+|-|-|
+| tests/model.tests | All three calls and `value_at`, against a model that steps a tick at a time. It has fields that start at different ticks or are missing, and changes that come out of order. |
+| tests/large.tests | The same calls with numbers of any size, against a model that finds crossings by bisection. |
+| tests/examples.tests, core/*.tests | Cases worked out by hand. |
+| test/scale.stet | Every span of timelines with 10,000 rules and with a million changes. |
+| test/import.sh | That a new project can add the package, release the example above, and get its output. |
+
+`stet prove --thorough` checks the proofs, and `stet test --thorough --scripts` runs all of these.

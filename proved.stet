@@ -10,8 +10,8 @@ fn whether(take comparison: Comparison) -> Rules<Bool> {
   Rules { ordered: [Rule { when: [comparison], outcome: true }], otherwise: false }
 }
 
-// The next four laws follow a comparison from the words that build it to the outcome. They don't
-// use the package's definition of what a comparison means, so they'd catch a mistake in that too.
+// The next four laws follow a comparison from the words that build it to the outcome. They hold
+// it against plain numbers, so they'd also catch a mistake in `Comparison.is_true`.
 pub proof fn a_field_compares_with_a_constant(fields: Fields, name: Str, limit: Int, tick: Tick) {
   claim if fields.get(name) is some(level) and level.start() <= tick {
     compare_as(field(name), constant(limit), fields, tick, level.scaled(tick), limit * level.per)
