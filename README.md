@@ -75,7 +75,7 @@ The time taken depends on the rules, changes and crossings, and not on the numbe
 The claims are beside the code, and the laws about several calls are in proved.stet.
 
 ### Where the proofs stop
-- They're checked for outcomes of Int, Text, Bool and the demo's variants, and not for every type. They don't carry over to an outcome that differs from itself, such as a float's NaN.
+- Each call is checked for the few types of outcome that this project uses it with, and not for every type. The proofs don't carry over to an outcome that differs from itself, such as a float's NaN.
 - They rely on the claims of Stet's `big` and std, and are about calls that return. They don't rule out running out of memory, or a panic inside those libraries.
 - They say nothing of how long a call takes. Speed is only measured, by bench/main.stet.
 
