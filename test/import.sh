@@ -30,10 +30,29 @@ fn main() {
 }
 END
 
+# A release also proves the package's claims again, for each of the user's types of outcome.
+mkdir src/floats
+cat > src/floats/main.stet <<'END'
+import local/crossings { Fields, Quantity, Rule, Rules, constant, field }
+
+fn main() {
+  fields: Fields = Map.of_pairs([("age", Quantity(at: 0, value: 0, rate: 1))])
+  rule = Rule<F64> { when: [field("age").above(constant(30))], outcome: 1.5 }
+  surcharge = Rules<F64> { ordered: [rule], otherwise: 1.25 }
+  Console.print("{surcharge.outcome_at(fields, 0)}")
+  if surcharge.next_change(fields, 0) is some(change) {
+    Console.print("{change.outcome} at {change.at}")
+  }
+
+  Console.print("{surcharge.timeline(fields, 0).map(span => span.outcome)}")
+}
+END
+
 stet release
 
 out/main > printed
 out/rest >> printed
+out/floats >> printed
 diff - printed <<'END'
 low at 27
 0-26 fine
@@ -41,4 +60,7 @@ low at 27
 40-60 empty
 18
 fine
+1.25
+1.5 at 31
+[1.25, 1.5]
 END
