@@ -227,3 +227,21 @@ pub fn levels_meet_at(a: Course, b: Course, now: Tick) -> Tick? {
   prove every tick in now..=Int.max_value() { rules.outcome(fields, tick) == a.meets(b, tick) }
   rules.next_change(fields, now)?.at
 }
+
+// A user's release proves the package's claims again for their type of outcome, and is refused if
+// it can't. So the claims may take nothing about `==` for granted. With this type, an outcome
+// needn't equal itself, `a == b` needn't mean `b == a`, and two that equal a third can differ.
+pub type Lawless { score: F64, tags: Set<Text>, id: Int, equal_ids: List<Int> }
+
+pub Lawless is Equal {
+  fn equals(self, other: Lawless) -> Bool { @equal_ids.has(other.id) }
+}
+
+// Making these calls has all of their claims proved for that type.
+pub fn any_outcome_will_do(rules: Rules<Lawless>, fields: Fields, tick: Tick) {
+  claim succeeds == rules.has_values(fields, tick)
+
+  _ = rules.outcome_at(fields, tick)
+  _ = rules.next_change(fields, tick)
+  _ = rules.timeline(fields, tick)
+}
