@@ -75,7 +75,7 @@ The time taken depends on the rules, changes and crossings, and not on the numbe
 The claims are beside the code, and the laws about several calls are in proved.stet.
 
 ### Where the proofs stop
-- Each call is checked for the few types of outcome that this project uses it with, and not for every type. The proofs don't carry over to an outcome that differs from itself, such as a float's NaN.
+- Each call is proved here for a few types of outcome, including one that holds a float and whose `==` obeys none of the usual laws. Your own release proves what it needs again, for your type.
 - They rely on the claims of Stet's `big` and std, and are about calls that return. They don't rule out running out of memory, or a panic inside those libraries.
 - They say nothing of how long a call takes. Speed is only measured, by bench/main.stet.
 
@@ -88,6 +88,6 @@ Only tested are the failures' messages and the defaults of `rate`, `per` and `th
 | tests/large.tests | The same calls with numbers of any size, against a model that finds crossings by bisection. |
 | tests/examples.tests, core/*.tests | Cases worked out by hand. |
 | test/scale.stet | Every span of timelines with 10,000 rules and with a million changes. |
-| test/import.sh | That a new project can add the package, release the example above, and get its output. |
+| test/import.sh | That a new project can add the package, release the example above and one whose outcomes are floats, and get their output. |
 
 `stet prove --thorough` checks the proofs, and `stet test --thorough --scripts` runs all of these.

@@ -93,10 +93,16 @@ pub spec fn Rules.outcome(self, fields: Fields, tick: Int) -> Outcome {
   }
 }
 
+// `==` alone won't do in a claim, since an outcome that holds a float may not equal itself.
+pub spec fn is_same<Outcome: Owned + Equal>(outcome: Outcome, other: Outcome) -> Bool {
+  identical(outcome, other) or outcome == other
+}
+
 // The span has at least one tick, and gives the right outcome for each.
 pub spec fn Rules.agrees_with(self, span: Span<Outcome>, fields: Fields) -> Bool {
   span.first <= span.last
-    and every tick in span.first..=span.last { @outcome(fields, tick) == span.outcome }
+    and identical(span.outcome, @outcome(fields, span.first))
+    and every tick in span.first..=span.last { is_same(@outcome(fields, tick), span.outcome) }
 }
 
 // The spans run from `from` through `through`, with no gap or overlap.
@@ -119,7 +125,7 @@ pub fn Rules.outcome_at(self, fields: Fields, tick: Tick) -> Outcome
   claim succeeds == @has_values(fields, tick)
   claim if fails UnknownField(refusal) { @is_unknown(refusal, fields, tick) }
   claim if fails NotStarted(refusal) { @is_not_started(refusal, fields, tick) }
-  claim if succeeds { result == @outcome(fields, tick) }
+  claim if succeeds { identical(result, @outcome(fields, tick)) }
 
   @check_fields(fields, tick)
   for index, rule in @ordered {
@@ -142,13 +148,13 @@ pub fn Rules.next_change(self, fields: Fields, now: Tick) -> Change<Outcome>?
   claim if fails NotStarted(refusal) { @is_not_started(refusal, fields, now) }
   claim if succeeds and result is some(change) {
     now < change.at
-      and change.outcome == @outcome(fields, change.at)
+      and identical(change.outcome, @outcome(fields, change.at))
       and change.outcome != current
-      and every tick in now..change.at { @outcome(fields, tick) == current }
+      and every tick in now..change.at { is_same(@outcome(fields, tick), current) }
   }
 
   claim if succeeds and result is none {
-    every tick in now..=last_tick { @outcome(fields, tick) == current }
+    every tick in now..=last_tick { is_same(@outcome(fields, tick), current) }
   }
 
   claim terminates
@@ -190,7 +196,7 @@ pub fn Rules.timeline(
     invariant from <= first <= through
       and covers(spans, from, first - 1)
       and neighbors_differ(spans)
-    invariant if spans.last() is some(latest) { latest.outcome != @outcome(fields, first) }
+    invariant if spans.last() is some(latest) { @outcome(fields, first) != latest.outcome }
     decreases through - first
 
     span = @longest_span(fields, first, through, edit known)
