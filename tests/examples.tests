@@ -97,6 +97,24 @@ test "a rule that takes over with the same outcome is no change" {
   expect rules.next_change(tank(Quantity(at: 0, value: 100, rate: -3)), now: 0)?.at == 27
 }
 
+// A NaN doesn't equal itself, and so nor does a record that holds one.
+data Alert { status: Status, score: F64 = 0.0 / 0.0 }
+
+test "an outcome that holds a NaN lasts as long as its rule does" {
+  rules = Rules<Alert> {
+    ordered: [Rule { when: [field("level").below(constant(20))], outcome: Alert { status: :low } }],
+    otherwise: Alert { status: :fine },
+  }
+
+  var level = Quantity(at: 0, value: 100, rate: -3)
+  level.set_rate(at: 10, rate: -5)
+  level.set_rate(at: 30, rate: 0)
+  expect rules.next_change(tank(level), now: 0)?.at == 21
+  expect rules.next_change(tank(level), now: 21) is none
+  expect rules.timeline(tank(level), from: 0).map(span => (span.first, span.outcome.status))
+    == [(0, Status.fine), (21, Status.low)]
+}
+
 fn level_is(target: Int) -> Rules<Bool> {
   Rules {
     ordered: [Rule { when: [field("level").equal_to(constant(target))], outcome: true }],
