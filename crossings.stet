@@ -85,9 +85,19 @@ pub spec fn Rules.is_not_started(self, refusal: NotStarted, fields: Fields, tick
     and tick < refusal.start == quantity.start()
 }
 
+// The position of the first rule that holds, if any does.
+pub spec fn Rules.winner(self, fields: Fields, tick: Int) -> Int? {
+  @ordered.find_where(rule => rule.is_true(fields, tick))
+}
+
+// A different rule, or `otherwise`, gives the outcome at this tick than at the one before.
+pub spec fn Rules.has_takeover(self, fields: Fields, tick: Int) -> Bool {
+  @winner(fields, tick) != @winner(fields, tick - 1)
+}
+
 // What the rules mean. Every answer below is proved against this.
 pub spec fn Rules.outcome(self, fields: Fields, tick: Int) -> Outcome {
-  match @ordered.find_where(rule => rule.is_true(fields, tick)) {
+  match @winner(fields, tick) {
     some(index) => @ordered[index].outcome
     none => @otherwise
   }
@@ -150,6 +160,7 @@ pub fn Rules.next_change(self, fields: Fields, now: Tick) -> Change<Outcome>?
     now < change.at
       and identical(change.outcome, @outcome(fields, change.at))
       and change.outcome != current
+      and @has_takeover(fields, change.at)
       and every tick in now..change.at { is_same(@outcome(fields, tick), current) }
   }
 
@@ -183,6 +194,10 @@ pub fn Rules.timeline(
   claim if succeeds { covers(result, from, through) and neighbors_differ(result) }
   claim if succeeds {
     every span in result { @agrees_with(span, fields) }
+  }
+
+  claim if succeeds {
+    every span in result { span.first == from or @has_takeover(fields, span.first) }
   }
 
   claim terminates
