@@ -21,4 +21,4 @@
 - Fields that no rule names are ignored, even if they haven't started.
 - A timeline that ends before it begins is empty, though its fields are still checked.
 - Time ends at the largest Int, and a crossing beyond it is no change.
-- An outcome has to equal itself. A float's NaN doesn't, so it would count as a change at every crossing.
+- Two rules' outcomes are compared by `==`. So 0.0 after -0.0 is no change, and a NaN after another rule's NaN is one. Nothing changes while the same rule holds, even if its outcome is a NaN.

@@ -66,6 +66,7 @@ The time taken depends on the rules, changes and crossings, and not on the numbe
 - Direct evaluation gives the outcome of the first rule that holds, on the fields' exact values.
 - A timeline covers the ticks asked for, with no gap or overlap, and agrees with direct evaluation at every one. Neighboring spans have different outcomes.
 - The next change is the earliest tick with a different outcome. If there is none, the outcome stays the same through the largest Int.
+- A change, or a new span, only comes when a different rule or `otherwise` takes over, even if the outcome holds a NaN.
 - An equality holds at just the ticks at which its sides are exactly equal, so one that falls between two ticks never fires, and one that falls on a tick isn't missed. That goes for two fields too, whatever changes they've had.
 - A quantity follows the values and rates that it was given, and `value_at` rounds that down. A change leaves its past alone.
 - A change is refused exactly when it's dated before the latest one, or before the start. It then alters nothing, and `OutOfOrder` gives both ticks.

@@ -8,7 +8,7 @@ must only panic explicitly
 import ./core/comparison { check_values, evaluate }
 import ./core/line
 import ./core/quantity
-import ./core/rule { Verdicts, are_right_from, winner_from }
+import ./core/rule { Verdicts, Winner, are_right_from, winner_from }
 
 // A moment, in whatever unit of time you choose. Any Int will do.
 pub type Tick = line.Tick
@@ -176,7 +176,7 @@ pub fn Rules.next_change(self, fields: Fields, now: Tick) -> Change<Outcome>?
   if span.last == last_tick { return none }
   Change {
     at: span.last + 1,
-    outcome: @span_to_crossing(fields, span.last + 1, edit known).outcome,
+    outcome: @outcome_of(@winner_to_crossing(fields, span.last + 1, edit known)),
   }
 }
 
@@ -234,16 +234,22 @@ fn Rules.longest_span(
   proved require @has_values(fields, first), first <= limit
   proved require are_right_from(known, @ordered, fields, first)
   claim result.first == first and result.last <= limit and @agrees_with(result, fields)
-  claim result.last == limit or @outcome(fields, result.last + 1) != result.outcome
+  claim if result.last < limit {
+    @has_takeover(fields, result.last + 1) and @outcome(fields, result.last + 1) != result.outcome
+  }
+
   claim are_right_from(known, @ordered, fields, result.last + 1)
   claim terminates
 
-  var span = @span_to_crossing(fields, first, edit known)
+  opening = @winner_to_crossing(fields, first, edit known)
+  var span = Span { first, last: opening.last, outcome: @outcome_of(opening) }
   while span.last < limit {
     decreases limit - span.last
 
-    next = @span_to_crossing(fields, span.last + 1, edit known)
-    if next.outcome != span.outcome { return span }
+    next = @winner_to_crossing(fields, span.last + 1, edit known)
+
+    // A rule's outcome isn't compared with itself, since a NaN would differ.
+    if next.index != opening.index and @outcome_of(next) != span.outcome { return span }
     span.last = next.last
   }
 
@@ -251,21 +257,21 @@ fn Rules.longest_span(
   span
 }
 
-// The outcome at `first`, up to the next crossing or change in a field that could alter it.
-fn Rules.span_to_crossing(
-  self,
-  fields: Fields,
-  first: Tick,
-  edit known: Verdicts,
-) -> Span<Outcome> {
+// The rule that wins at `first`, up to the next crossing or change in a field that could alter it.
+fn Rules.winner_to_crossing(self, fields: Fields, first: Tick, edit known: Verdicts) -> Winner {
   require known.size == @ordered.size
   proved require @has_values(fields, first), are_right_from(known, @ordered, fields, first)
-  claim result.first == first and @agrees_with(result, fields)
-  claim are_right_from(known, @ordered, fields, first)
+  claim first <= result.last and are_right_from(known, @ordered, fields, first)
+  claim if result.index is some(index) { index < @ordered.size }
+  claim every tick in first..=result.last { @winner(fields, tick) == result.index }
 
-  winner = winner_from(@ordered, fields, first, edit known)
-  outcome = if winner.index is some(index) { @ordered[index].outcome } else { @otherwise }
-  Span { first, last: winner.last, outcome }
+  winner_from(@ordered, fields, first, edit known)
+}
+
+fn Rules.outcome_of(self, winner: Winner) -> Outcome {
+  require if winner.index is some(index) { index < @ordered.size }
+
+  if winner.index is some(index) { @ordered[index].outcome } else { @otherwise }
 }
 
 // This checks even the rules that aren't reached, so that a misspelled field is refused at once,
