@@ -2,6 +2,7 @@
 // a few rules and changes.
 
 import crossings { Change, Fields, Quantity, Rule, Rules, Span, constant, field, last_tick }
+import tasks
 
 data Wrong { what: Text }
 
@@ -52,7 +53,28 @@ fn check_many_changes(count: Size) {
   }
 }
 
+// One rule says that no tank is empty. Each is refilled three times, and the first runs out first.
+fn check_many_tanks(count: Size) {
+  full = 1_000_000
+  var fields = Fields()
+  for index in 0..count {
+    var level = Quantity(at: 0, value: full, rate: -1)
+    for round in 0..3 { level.set_value(at: round * count + index, value: full) }
+    fields["tank {index}"] = level
+  }
+
+  when = List.filled_by(count, index => field("tank {index}").above(constant(0)))
+  supplied = Rules<Bool> { ordered: [Rule { when, outcome: true }], otherwise: false }
+  if supplied.next_change(fields, now: 0) != Change { at: 2 * count + full, outcome: false } {
+    fail Wrong { what: "the next change of a rule about many tanks" }
+  }
+}
+
+// This is over ten times what any check needs, so that a slow machine still passes.
+const limits = tasks.Limits { cpu: :total(15s) }
+
 fn main() {
   check_many_rules(10_000)
   check_many_changes(1_000_000)
+  tasks.isolated(limits: limits, () => check_many_tanks(10_000))
 }
