@@ -1,7 +1,10 @@
-// Checks every span of timelines that are as large as the benchmark's, since the tests only have
-// a few rules and changes.
+// Checks large cases, since the tests only have a few rules and changes. Each has a limit on CPU
+// time, which work that grew with the square of its size would exceed.
 
-import crossings { Change, Fields, Quantity, Rule, Rules, Span, constant, field, last_tick }
+import crossings {
+  Change, Comparison, Fields, Quantity, Relation, Rule, Rules, Span, constant, field, last_tick,
+}
+import random
 import tasks
 
 data Wrong { what: Text }
@@ -70,11 +73,45 @@ fn check_many_tanks(count: Size) {
   }
 }
 
-// This is over ten times what any check needs, so that a slow machine still passes.
-const limits = tasks.Limits { cpu: :total(15s) }
+// Each comparison has its own field, with a crossing and a change at random ticks, which alter
+// nothing. However the comparisons are shared among rules, none should cost a look at all the rest.
+fn check_idle_crossings(rule_count: Size, width: Size) {
+  end = 1_000_000_000
+  var rng = random.new(1), fields = Fields(), ordered = List<Rule<Int>>()
+  for _ in 0..rule_count {
+    var when = List<Comparison>()
+    for place in 0..width {
+      // The level is always odd, so it steps over zero.
+      var level = Quantity(at: 0, value: 2 * rng.below(end) + 1, rate: -2)
+      level.set_rate(at: rng.below(end), rate: -4)
+      name = "{fields.size}"
+      fields[name] = level
+
+      relation: Relation = if place == width - 1 { :equal_to } else { :other_than }
+      when.push(Comparison { left: field(name), relation, right: constant(0) })
+    }
+
+    ordered.push(Rule { when, outcome: 1 })
+  }
+
+  // Without its equality, the last rule always holds.
+  _ = ordered[rule_count - 1].when.pop()
+  rules = Rules<Int> { ordered, otherwise: 0 }
+  if rules.timeline(fields, from: 0) != [Span<Int> { first: 0, last: last_tick, outcome: 1 }]
+      or rules.next_change(fields, now: 0) is not none {
+    fail Wrong { what: "{rule_count} rules of {width} comparisons that alter nothing" }
+  }
+}
+
+// Each limit is over ten times what its check needs, so that a slow machine still passes.
+fn cpu(time: Duration) -> tasks.Limits { tasks.Limits { cpu: :total(time) } }
 
 fn main() {
-  check_many_rules(10_000)
-  check_many_changes(1_000_000)
-  tasks.isolated(limits: limits, () => check_many_tanks(10_000))
+  tasks.isolated(limits: cpu(15s), () => check_many_rules(10_000))
+  tasks.isolated(limits: cpu(60s), () => check_many_changes(1_000_000))
+  for (rule_count, width) in [(100_000, 1), (4, 5_000), (1, 20_000)] {
+    tasks.isolated(limits: cpu(15s), () => check_idle_crossings(rule_count, width))
+  }
+
+  tasks.isolated(limits: cpu(15s), () => check_many_tanks(10_000))
 }
