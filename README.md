@@ -59,7 +59,7 @@ The first rule whose comparisons all hold gives the outcome. For "or", give two 
 
 Each fails with `UnknownField` if any rule names a field that you didn't give, and with `NotStarted` if it names one that starts after the first tick asked about. If several fields are at fault, it fails for the first that the rules name, reading each from left to right.
 
-The time taken depends on the rules, changes and crossings, and not on the number of ticks between them. Each change or crossing looks over the rules up to the one that holds. In bench/main.stet, a timeline took 0.4 s for 3 rules and a million changes, 0.2 s for 10,000 rules that take over in turn, and 0.7 s for 1,000 rules and 10,000 changes.
+The time taken depends on the rules, changes and crossings, and not on the number of ticks between them. Each call reads all the rules once. After that, a crossing costs about the logarithm of the number of comparisons, and a change to a field can cost that for each comparison that names it. In bench/main.stet, a timeline took 0.4 s for 3 rules and a million changes, 5 ms for 10,000 rules that take over in turn, and 0.8 s for 1,000 rules about one field that has 10,000 changes.
 
 ## What's proved
 - `field`, `constant`, `below` and the other five words build the comparison that they name, between fields and constants in any combination.
@@ -78,17 +78,17 @@ The claims are beside the code, and the laws about several calls are in proved.s
 ### Where the proofs stop
 - Each call is proved here for a few types of outcome, including one that holds a float and whose `==` obeys none of the usual laws. Your own release proves what it needs again, for your type.
 - They rely on the claims of Stet's `big` and std, and are about calls that return. They don't rule out running out of memory, or a panic inside those libraries.
-- They say nothing of how long a call takes. Speed is only measured, by bench/main.stet.
+- They say nothing of how long a call takes. Speed is measured by bench/main.stet, and test/scale.stet only notices a large slowdown.
 
 ## What's tested
-Only tested are the failures' messages and the defaults of `rate`, `per` and `through`. No rule above depends on a check at run time.
+Only tested are how the time grows, the failures' messages and the defaults of `rate`, `per` and `through`. No rule above depends on a check at run time.
 
 | Where | What it checks |
 |-|-|
 | tests/model.tests | All three calls and `value_at`, against a model that steps a tick at a time. It has fields that start at different ticks or are missing, and changes that come out of order. |
 | tests/large.tests | The same calls with numbers of any size, against a model that finds crossings by bisection. |
 | tests/examples.tests, core/*.tests | Cases worked out by hand. |
-| test/scale.stet | Every span of timelines with 10,000 rules and with a million changes. |
+| test/scale.stet | The answers for up to 100,000 rules, 20,000 comparisons in one rule and a million changes, each within a limit on CPU time. |
 | test/import.sh | That a new project can add the package, release the example above and one whose outcomes are floats, and get their output. |
 
 `stet prove --thorough` checks the proofs, and `stet test --thorough --scripts` runs all of these.

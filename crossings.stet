@@ -8,7 +8,7 @@ must only panic explicitly
 import ./core/comparison { check_values, evaluate }
 import ./core/line
 import ./core/quantity
-import ./core/rule { Verdicts, Winner, are_right_from, winner_from }
+import ./core/rule { Known, Winner, are_right_from, nothing_known, winner_from }
 
 // A moment, in whatever unit of time you choose. Any Int will do.
 pub type Tick = line.Tick
@@ -171,7 +171,7 @@ pub fn Rules.next_change(self, fields: Fields, now: Tick) -> Change<Outcome>?
   claim terminates
 
   @check_fields(fields, now)
-  var known = Verdicts.filled(@ordered.size, none)
+  var known = nothing_known(@ordered)
   span = @longest_span(fields, now, last_tick, edit known)
   if span.last == last_tick { return none }
   Change {
@@ -206,7 +206,7 @@ pub fn Rules.timeline(
   var spans = List<Span<Outcome>>(), first = from
   if through < from { return spans }
 
-  var known = Verdicts.filled(@ordered.size, none)
+  var known = nothing_known(@ordered)
   loop {
     invariant from <= first <= through
       and covers(spans, from, first - 1)
@@ -228,17 +228,17 @@ fn Rules.longest_span(
   fields: Fields,
   first: Tick,
   limit: Tick,
-  edit known: Verdicts,
+  edit known: [Known],
 ) -> Span<Outcome> {
   require known.size == @ordered.size
   proved require @has_values(fields, first), first <= limit
-  proved require are_right_from(known, @ordered, fields, first)
+  proved require are_right_from(known, @ordered, 0, fields, first)
   claim result.first == first and result.last <= limit and @agrees_with(result, fields)
   claim if result.last < limit {
     @has_takeover(fields, result.last + 1) and @outcome(fields, result.last + 1) != result.outcome
   }
 
-  claim are_right_from(known, @ordered, fields, result.last + 1)
+  claim are_right_from(known, @ordered, 0, fields, result.last + 1)
   claim terminates
 
   opening = @winner_to_crossing(fields, first, edit known)
@@ -258,20 +258,19 @@ fn Rules.longest_span(
 }
 
 // The rule that wins at `first`, up to the next crossing or change in a field that could alter it.
-fn Rules.winner_to_crossing(self, fields: Fields, first: Tick, edit known: Verdicts) -> Winner {
+fn Rules.winner_to_crossing(self, fields: Fields, first: Tick, edit known: [Known]) -> Winner {
   require known.size == @ordered.size
-  proved require @has_values(fields, first), are_right_from(known, @ordered, fields, first)
-  claim first <= result.last and are_right_from(known, @ordered, fields, first)
-  claim if result.index is some(index) { index < @ordered.size }
-  claim every tick in first..=result.last { @winner(fields, tick) == result.index }
+  proved require @has_values(fields, first), are_right_from(known, @ordered, 0, fields, first)
+  claim first <= result.last and are_right_from(known, @ordered, 0, fields, first)
+  claim every tick in first..=result.last {
+    (@winner(fields, tick) else @ordered.size) == result.index
+  }
 
-  winner_from(@ordered, fields, first, edit known)
+  winner_from(@ordered, 0, fields, first, edit known)
 }
 
 fn Rules.outcome_of(self, winner: Winner) -> Outcome {
-  require if winner.index is some(index) { index < @ordered.size }
-
-  if winner.index is some(index) { @ordered[index].outcome } else { @otherwise }
+  if @ordered.get(winner.index) is some(rule) { rule.outcome } else { @otherwise }
 }
 
 // This checks even the rules that aren't reached, so that a misspelled field is refused at once,

@@ -1,6 +1,7 @@
 // Ordered rules, and which of them applies.
 
-import ./comparison { Comparison, Fields, Verdict, verdict_from }
+import ./comparison { Comparison, Fields, Verdict }
+import ./condition { verdict_on_all, verdicts_are_right }
 import ./line { Tick, last_tick }
 
 // A rule holds when all of its comparisons do, so one that has none always holds.
@@ -14,85 +15,110 @@ pub spec fn Rule.is_true(self, fields: Fields, tick: Int) -> Bool {
   every part in @when { part.is_true(fields, tick) }
 }
 
-fn Rule.verdict(self, fields: Fields, first: Tick) -> Verdict {
-  proved require @has_values(fields, first)
-  claim first <= result.last
-  claim every tick in first..=result.last { @is_true(fields, tick) == result.holds }
-
-  var last = last_tick
-  for part in @when {
-    verdict = verdict_from(part, fields, first)
-    if not verdict.holds { return verdict }
-    last = min(last, verdict.last)
-  }
-
-  Verdict { holds: true, last }
-}
-
-// The position of the first rule that holds, if any does, and a tick through which that's sure to
-// stay so.
-pub data Winner { index: Size?, last: Tick }
+// The position of the first rule in a group that holds, or of the group's end if none does, and a
+// tick through which that's sure to stay so.
+pub data Winner { index: Size, last: Tick }
 
 pub spec fn wins<Outcome: Owned>(
-  index: Size?,
+  index: Int,
   rules: [Rule<Outcome>],
+  start: Int,
+  end: Int,
   fields: Fields,
   tick: Int,
 ) -> Bool {
-  match index {
-    some(at) => at < rules.size
-      and rules[at].is_true(fields, tick)
-      and every earlier in 0..at { not rules[earlier].is_true(fields, tick) }
-    none => every rule in rules { not rule.is_true(fields, tick) }
-  }
+  0 <= start <= index <= end <= rules.size
+    and (index == end or rules[index].is_true(fields, tick))
+    and every earlier in start..index { not rules[earlier].is_true(fields, tick) }
 }
 
-// The latest verdict on each rule, if it has had one. A search moves forward in time, and only
-// solves a rule again once its verdict has run out.
-pub type Verdicts = List<Verdict?>
+// A search splits the rules into groups, as condition.stet does with comparisons. For each rule, it
+// keeps the winner of the group that has that rule in its middle, and the rule's own verdicts.
+pub type Known { winner: Winner?, verdicts: List<Verdict?> }
+
+pub fn nothing_known<Outcome: Owned>(rules: [Rule<Outcome>]) -> List<Known> {
+  claim result.size == rules.size
+  claim every fields: Fields { are_right_from(result, rules, 0, fields, Int.min_value()) }
+
+  rules.map(rule => Known { winner: none, verdicts: List.filled(rule.when.size, none) })
+}
 
 pub spec fn are_right_from<Outcome: Owned>(
-  known: [Verdict?],
+  known: [Known],
   rules: [Rule<Outcome>],
+  start: Int,
   fields: Fields,
   first: Int,
 ) -> Bool {
-  known.size == rules.size and every index in 0..rules.size {
-    if known[index] is some(verdict) {
-      every tick in first..=verdict.last { rules[index].is_true(fields, tick) == verdict.holds }
+  every tick in first..=last_tick { are_right_at(known, rules, start, fields, tick) }
+}
+
+// Each winner and verdict that hasn't run out by this tick is right about its group.
+spec fn are_right_at<Outcome: Owned>(
+  known: [Known],
+  rules: [Rule<Outcome>],
+  start: Int,
+  fields: Fields,
+  tick: Int,
+) -> Bool {
+  claim if are_blank(known, rules, start) { result }
+
+  if start < 0 or start + known.size > rules.size { return false }
+  if known.size == 0 { return true }
+
+  half = known.size / 2
+  middle = start + half
+  are_right_at(known[..half], rules, start, fields, tick)
+    and are_right_at(known[half + 1..], rules, middle + 1, fields, tick)
+    and verdicts_are_right(known[half].verdicts, rules[middle].when, fields, tick)
+    and if known[half].winner is some(kept) and tick <= kept.last {
+      wins(kept.index, rules, start, start + known.size, fields, tick)
     }
+}
+
+spec fn are_blank<Outcome: Owned>(known: [Known], rules: [Rule<Outcome>], start: Int) -> Bool {
+  0 <= start <= rules.size - known.size and every index in 0..known.size {
+    known[index].winner is none
+      and known[index].verdicts.size == rules[start + index].when.size
+      and known[index].verdicts.all(kept => kept is none)
   }
 }
 
+// Finds the winner of the group of rules that begins at `start`, and that `known` is about.
 pub fn winner_from<Outcome: Owned>(
   rules: [Rule<Outcome>],
+  start: Size,
   fields: Fields,
   first: Tick,
-  edit known: Verdicts,
+  edit known: [Known],
 ) -> Winner {
   // `are_right_from` says this too, but a user's release needs it here to prove the index below.
-  require known.size == rules.size
+  require start + known.size <= rules.size
   proved require every rule in rules { rule.has_values(fields, first) }
-  proved require are_right_from(known, rules, fields, first)
-  claim first <= result.last and are_right_from(known, rules, fields, first)
-  claim if result.index is some(index) { index < rules.size }
-  claim every tick in first..=result.last { wins(result.index, rules, fields, tick) }
-
-  var last = last_tick
-  for index, rule in rules {
-    invariant every earlier in 0..index {
-      every tick in first..=last { not rules[earlier].is_true(fields, tick) }
-    }
-
-    verdict = match known[index] {
-      some(kept) if first <= kept.last => kept
-      else => rule.verdict(fields, first)
-    }
-
-    known[index] = verdict
-    last = min(last, verdict.last)
-    if verdict.holds { return Winner { index, last } }
+  proved require are_right_from(known, rules, start, fields, first)
+  claim first <= result.last and are_right_from(known, rules, start, fields, first)
+  claim every tick in first..=result.last {
+    wins(result.index, rules, start, start + known.size, fields, tick)
   }
 
-  Winner { index: none, last }
+  decreases known.size
+
+  if known.is_empty() { return Winner { index: start, last: last_tick } }
+
+  half = known.size / 2
+  if known[half].winner is some(kept) and first <= kept.last { return kept }
+
+  middle = start + half
+  var winner = winner_from(rules, start, fields, first, edit known[..half])
+  if winner.index == middle {
+    verdict = verdict_on_all(rules[middle].when, fields, first, edit known[half].verdicts)
+    winner.last = min(winner.last, verdict.last)
+    if not verdict.holds {
+      later = winner_from(rules, middle + 1, fields, first, edit known[half + 1..])
+      winner = Winner { index: later.index, last: min(winner.last, later.last) }
+    }
+  }
+
+  known[half].winner = winner
+  winner
 }

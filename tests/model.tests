@@ -17,8 +17,10 @@ data Plan { start: Small, value: Small, rate: Small, per: Per, events: List<(Sma
 type Side = field(Which) | constant(Small)
 data Check { left: Side, relation: Relation, right: Side }
 
+data PlainRule { checks: List<Check>, color: Color }
+
 // A long list of random checks would almost never hold.
-data PlainRule { checks: List<Check>, color: Color } where checks.size <= 3
+type ShortRule = PlainRule where it.checks.size <= 3
 
 const earliest = -6
 const end = 30
@@ -176,7 +178,7 @@ fn compare_with_stepping(plain: [PlainRule], plans: [Plan], from: Int) -> Int {
   spans.size
 }
 
-test "every answer agrees with stepping" (rules: List<PlainRule>, plans: [Plan; 2], from: Small) {
+test "every answer agrees with stepping" (rules: List<ShortRule>, plans: [Plan; 2], from: Small) {
   _ = compare_with_stepping(rules, plans.map(plan => Plan { ..plan, start: earliest }), from)
 }
 
@@ -214,7 +216,7 @@ fn refusal_of(ask: fn() fails UnknownField | NotStarted) -> Refusal? {
 }
 
 test "fields that start late or are missing agree with stepping" (
-  rules: List<PlainRule>,
+  rules: List<ShortRule>,
   plans: [Plan; 2],
 ) {
   _ = compare_from_before_the_start(rules, plans.first_items(each(0..=2)))
@@ -282,6 +284,29 @@ test "busy timelines agree with stepping" {
   }
 
   expect busy >= 100
+}
+
+// Most of a long rule's checks here nearly always hold, or the later ones would never be reached.
+fn long_rule(edit rng: Rng) -> PlainRule {
+  var rule = random_rule(edit rng)
+  for _ in 0..rng.below(10) {
+    right: Side = :constant(random_small(edit rng))
+    check = Check { left: :field(rng.below(2)), relation: :other_than, right }
+    rule.checks.insert(rng.below(rule.checks.size + 1), check)
+  }
+
+  rule
+}
+
+test "many long rules agree with stepping" {
+  var rng = random.new(3), busy = 0
+  for _ in 0..300 {
+    rules = List.filled_by(rng.below(20), _ => long_rule(edit rng))
+    plans = List.filled_by(2, _ => random_plan(edit rng, earliest))
+    if compare_with_stepping(rules, plans, earliest) >= 6 { busy += 1 }
+  }
+
+  expect busy >= 50
 }
 
 test "busy fields with different starts agree with stepping" {
