@@ -6,6 +6,10 @@ test "a quantity moves steadily, and has no value before its start" {
   expect values(Quantity(at: 10, value: 100, rate: -3), [9, 10, 11, 50]) == "none 100 97 -20"
 }
 
+test "a quantity that's given no rate stays where it is" {
+  expect values(Quantity(at: 0, value: 7), [0, 1, last_tick]) == "7 7 7"
+}
+
 test "a new rate starts from the value reached, and keeps its fraction" {
   var level = Quantity(at: 0, value: 0, rate: 1, per: 3)
   level.set_rate(at: 4, rate: 2)
