@@ -5,6 +5,9 @@
 - **May a value change at a known time, or only a rate?** We allow both, since tanks get refilled.
 - **What is a field's value before the first one given?** It has none. We refuse the question, and don't extend the rate backward.
 - **What if no rule matches?** The user has to give an outcome for that.
+- **When do two rules have the same outcome?** When `==` says so. So 0.0 after -0.0 is no change, and a NaN after another rule's NaN is one. The alternative is to refuse an outcome that doesn't equal itself.
+- **May a new rate have a new period?** No. A quantity keeps its first `per`, so the user picks one that suits all of its rates. Otherwise its exact fractions could grow with every change.
+- **May a quantity forget its past?** No. It keeps every change, so that any tick can be asked about, and its memory grows with them. The alternative is a call that drops the changes before some tick.
 
 ## Rules that must always hold
 1. The timeline says, at every tick that I asked about, what evaluating the rules at that tick would say: the outcome of the first rule that holds.
@@ -21,4 +24,4 @@
 - Fields that no rule names are ignored, even if they haven't started.
 - A timeline that ends before it begins is empty, though its fields are still checked.
 - Time ends at the largest Int, and a crossing beyond it is no change.
-- Two rules' outcomes are compared by `==`. So 0.0 after -0.0 is no change, and a NaN after another rule's NaN is one. Nothing changes while the same rule holds, even if its outcome is a NaN.
+- Nothing changes while the same rule holds, even if its outcome is a NaN.

@@ -46,7 +46,7 @@ demo/main.stet also compares two fields, and sleeps from one change to the next 
 | `set_value(at, value)` | Jumps to a value, and keeps the rate. |
 | `value_at(tick)` | Returns the value for display, rounded down to a `big.Integer`, or none before the start. |
 
-Add changes in order of time, or they fail with `OutOfOrder`. A quantity doesn't stop at zero unless you set its rate to 0.
+Add changes in order of time, or they fail with `OutOfOrder`. A quantity doesn't stop at zero unless you set its rate to 0. `per` has to be at least 1, or your call panics, so check one that comes from outside with `Period.of`.
 
 ## Rules
 The first rule whose comparisons all hold gives the outcome. For "or", give two rules the same outcome. Compare a `field` or a `constant` with another by `below`, `at_most`, `equal_to`, `other_than`, `at_least` or `above`. Values are compared as exact fractions, which never round or overflow. An outcome can be of any type that has `==`.
