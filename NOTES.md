@@ -1,27 +1,31 @@
 # Notes
 
 ## Open questions about the spec
-- **May a rate be a fraction?** The spec doesn't say. We allow it, as a whole number per so many ticks, and never round. Given values and constants are whole numbers.
-- **May a value change at a known time, or only a rate?** We allow both, since tanks get refilled.
-- **What is a field's value before the first one given?** It has none. We refuse the question, and don't extend the rate backward.
-- **What if no rule matches?** The user has to give an outcome for that.
-- **When do two rules have the same outcome?** When `==` says so. So 0.0 after -0.0 is no change, and a NaN after another rule's NaN is one. The alternative is to refuse an outcome that doesn't equal itself.
-- **May a new rate have a new period?** No. A quantity keeps its first `per`, so the user picks one that suits all of its rates. Otherwise its exact fractions could grow with every change.
-- **May a quantity forget its past?** No. It keeps every change, so that any tick can be asked about, and its memory grows with them. The alternative is a call that drops the changes before some tick.
+None.
 
 ## Rules that must always hold
 1. The timeline says, at every tick that I asked about, what evaluating the rules at that tick would say: the outcome of the first rule that holds.
 2. If I sleep until the next change, I miss nothing. If I'm told that there is none, the outcome never changes.
 3. I'm never woken for nothing: the outcome at a change differs from the one just before it.
-4. An equality that falls between two ticks never fires.
-5. A field moves at exactly the rates that I gave, and a change never alters its past.
-6. A misspelled field, or one that has no value yet, is refused and never guessed.
+4. An equality that falls between two ticks never fires. A field that stops on a limit is still on it at the next tick, so that equality does.
+5. A field moves at exactly the rates that I gave, unless a limit holds it, and a change never alters its past.
+6. A misspelled field, or one that has no value yet, is refused and never guessed. So are its spill and its shortfall.
+7. At every tick, a quantity is within the limits then in force.
+8. Nothing goes missing: between new values, a quantity changes by exactly what its rates and deliveries gave, less the spill, plus the shortfall, of that time.
+9. A spill and a shortfall start at 0, and never fall.
+10. A refused change alters nothing.
 
 ## Other rules that a user would notice
-- Several changes to a quantity at one tick apply in the order given, and rules only see the result.
-- A new value applies at its own tick. A new rate first shows in the value at the tick after.
+- At each tick, the movement since the tick before comes first, under the old rate and limits. That tick's changes then apply in the order given, each cut to the limits at once, and rules only see the result.
+- A new value, a delivery and new limits apply at their own tick. A new rate first shows in the value at the tick after.
+- A quantity on a limit keeps its rate. It leaves as soon as that rate turns inward, with no debt to work off.
+- The totals count what's cut from movement, from deliveries and by new limits, but not what's cut from a new value.
+- Reaching a limit isn't a change, so it never makes another one out of order.
+- Limits that are out of order are refused as that, even if their floor is also above their ceiling.
+- A quantity keeps every change, so any tick can be asked about, and its memory grows with them.
 - A rule with no comparisons always holds.
 - Fields that no rule names are ignored, even if they haven't started.
 - A timeline that ends before it begins is empty, though its fields are still checked.
 - Time ends at the largest Int, and a crossing beyond it is no change.
+- Two rules have the same outcome when `==` says so. So 0.0 after -0.0 is no change, and a NaN after another rule's NaN is one.
 - Nothing changes while the same rule holds, even if its outcome is a NaN.
