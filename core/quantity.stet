@@ -82,6 +82,23 @@ pub fn Quantity.set_value(edit self, at: Tick, value: Int) fails OutOfOrder {
   @add_piece(at, Line.through(at, Integer.from_int(value).mul_int(@per), rate))
 }
 
+// Adds `amount` to the exact value at the tick `at`, and carries on at the same rate. A negative
+// amount is a withdrawal.
+pub fn Quantity.deliver(edit self, at: Tick, amount: Int) fails OutOfOrder {
+  spec before = old self
+
+  claim fails == (at < before.latest_change())
+  claim if fails OutOfOrder(late) { late.at == at and late.latest == before.latest_change() }
+  claim if succeeds { @continues(before, at) } else { identical(self, before) }
+  claim if succeeds {
+    every tick in at..=last_tick { @scaled(tick) == before.scaled(tick) + amount * @per }
+  }
+
+  line = @pieces[@pieces.size - 1].line
+  height = line.at(at).add(Integer.from_int(amount).mul_int(@per))
+  @add_piece(at, Line.through(at, height, line.slope))
+}
+
 // This quantity has the same past as `before`, up to its latest change, which is at `at`.
 pub spec fn Quantity.continues(self, before: Quantity, at: Int) -> Bool {
   @per == before.per

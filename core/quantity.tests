@@ -26,6 +26,13 @@ test "a new value keeps the rate" {
   expect values(level, [4, 5, 6]) == "6 100 99"
 }
 
+test "a delivery keeps the rate and the fraction" {
+  var level = Quantity(at: 0, value: 10, rate: -1, per: 3)
+  level.deliver(at: 1, amount: 5)
+  level.deliver(at: 5, amount: -20)
+  expect values(level, [0, 1, 3, 4, 5, 6, 7]) == "10 14 14 13 -7 -7 -8"
+}
+
 test "changes at one tick apply in the order given" {
   var level = Quantity(at: 0, value: 10, rate: -1)
   level.set_rate(at: 5, rate: 7)
@@ -39,6 +46,7 @@ test "a change that's out of order is refused, and alters nothing" {
   expect level.set_rate(at: -1, rate: 0) fails OutOfOrder { at: -1, latest: 0 }
   level.set_rate(at: 5, rate: 0)
   expect level.set_value(at: 4, value: 0) fails OutOfOrder { at: 4, latest: 5 }
+  expect level.deliver(at: 4, amount: 1) fails OutOfOrder { at: 4, latest: 5 }
   expect values(level, [-1, 4, 9]) == "none 6 5"
 }
 

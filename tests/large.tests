@@ -11,7 +11,7 @@ import random { Rng }
 
 type Which = Int where 0 <= it <= 1
 type Color = red | amber | green
-type Event = rate(Int) | value(Int)
+type Event = rate(Int) | value(Int) | delivery(Int)
 
 // The earliest of a plan's ticks is its start, so that any generated ticks will do.
 data Plan { at: Int, value: Int, rate: Int, per: Period, events: List<(Int, Event)> }
@@ -42,6 +42,7 @@ fn Plan.numerator_at(self, tick: Int) -> Integer {
     match event {
       :rate(new_rate) => rate = new_rate
       :value(value) => total = Integer.from_int(value).mul_int(@per)
+      :delivery(amount) => total = total.add(Integer.from_int(amount).mul_int(@per))
     }
   }
 
@@ -126,6 +127,7 @@ fn Plan.real(self) -> Quantity {
     match event {
       :rate(rate) => quantity.set_rate(at, rate)
       :value(value) => quantity.set_value(at, value)
+      :delivery(amount) => quantity.deliver(at, amount)
     }
   }
 
@@ -178,10 +180,17 @@ test "with any numbers, every answer agrees with bisection" (world: World, tick:
 // Each number of bits is as likely as any other.
 fn random_number(edit rng: Rng) -> Int { Int.wrap(rng.next()) >> rng.below(64) }
 
+fn random_event(edit rng: Rng) -> Event {
+  match rng.below(3) {
+    0 => :rate(random_number(edit rng))
+    1 => :value(random_number(edit rng))
+    else => :delivery(random_number(edit rng))
+  }
+}
+
 fn random_plan(edit rng: Rng) -> Plan {
   events = List<(Int, Event)>.filled_by(rng.below(5), _ => {
-    number = random_number(edit rng)
-    event: Event = if rng.below(2) == 0 { :rate(number) } else { :value(number) }
+    event = random_event(edit rng)
     (random_number(edit rng), event)
   })
 

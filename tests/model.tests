@@ -12,7 +12,7 @@ type Per = Int where 1 <= it <= 3
 type Which = Int where 0 <= it <= 1
 type Color = red | amber | green
 
-type Event = rate(Small) | value(Small)
+type Event = rate(Small) | value(Small) | delivery(Small)
 data Plan { start: Small, value: Small, rate: Small, per: Per, events: List<(Small, Event)> }
 type Side = field(Which) | constant(Small)
 data Check { left: Side, relation: Relation, right: Side }
@@ -36,6 +36,7 @@ fn Plan.sixths_at(self, target: Int) -> Int {
       match event {
         :rate(new_rate) => rate = new_rate
         :value(value) => sixths = value * 6
+        :delivery(amount) => sixths += amount * 6
       }
     }
   }
@@ -106,6 +107,7 @@ fn apply(edit quantity: Quantity, at: Int, event: Event) {
   match event {
     :rate(rate) => quantity.set_rate(at, rate)
     :value(value) => quantity.set_value(at, value)
+    :delivery(amount) => quantity.deliver(at, amount)
   }
 }
 
@@ -243,10 +245,17 @@ test "changes in any order are refused, or agree with stepping" (plan: Plan) {
 
 fn random_small(edit rng: Rng) -> Small { rng.below(13) - 6 }
 
+fn random_event(edit rng: Rng) -> Event {
+  match rng.below(3) {
+    0 => :rate(random_small(edit rng))
+    1 => :value(random_small(edit rng))
+    else => :delivery(random_small(edit rng))
+  }
+}
+
 fn random_plan(edit rng: Rng, start: Small) -> Plan {
   events = List<(Small, Event)>.filled_by(rng.below(7), _ => {
-    number = random_small(edit rng)
-    event: Event = if rng.below(2) == 0 { :rate(number) } else { :value(number) }
+    event = random_event(edit rng)
     (random_small(edit rng), event)
   })
 
