@@ -6,9 +6,11 @@ pub module
 must only panic explicitly
 
 import ./core/comparison { check_values, evaluate }
+import ./core/limits
 import ./core/line
 import ./core/quantity
 import ./core/rule { Known, Winner, are_right_from, nothing_known, winner_from }
+import ./core/state
 
 // A moment, in whatever unit of time you choose. Any Int will do.
 pub type Tick = line.Tick
@@ -19,11 +21,15 @@ pub const last_tick: Tick = line.last_tick
 // The claims below that run through `last_tick` leave out no later Int.
 claim last_tick == Int.max_value()
 
-// A value that moves steadily, at a rate that may change at known ticks.
+// A value that moves steadily, at a rate and within limits that may change at known ticks.
 pub type Quantity = quantity.Quantity
 
 // The number of ticks that a rate is measured over, which is at least 1.
-pub type Period = quantity.Period
+pub type Period = line.Period
+
+// These two are only for claims, which describe a quantity by its state at each tick.
+pub type State = state.State
+pub type Limits = limits.Limits
 
 // A Map from each field's name to its Quantity.
 pub type Fields = comparison.Fields
@@ -36,6 +42,7 @@ pub type Comparison = comparison.Comparison
 pub type Rule<Outcome: Owned> = rule.Rule<Outcome>
 
 pub type OutOfOrder = quantity.OutOfOrder
+pub type FloorAboveCeiling = limits.FloorAboveCeiling
 pub type UnknownField = comparison.UnknownField
 pub type NotStarted = comparison.NotStarted
 

@@ -1,8 +1,8 @@
 // Comparisons between fields and constants.
 
 import big { Integer }
-import ./line { Line, Tick, last_tick }
-import ./quantity { Quantity, Stretch, stretch_from }
+import ./line { Line, Stretch, Tick, last_tick }
+import ./quantity { Quantity, stretch_from }
 
 // Each field's quantity, by the name that rules use for it.
 pub type Fields = Map<Text, Quantity>
@@ -187,9 +187,10 @@ fn Term.stretch(self, fields: Fields, first: Tick) -> Stretch {
 
   match self {
     :field(name) => stretch_from(fields.get(name) else never, first)
-    :constant(value) => {
-      line = Line { intercept: Integer.from_int(value), slope: Integer.from_int(0) }
-      Stretch { line, per: 1, last: last_tick }
+    :constant(value) => Stretch {
+      line: Line.flat(Integer.from_int(value)),
+      per: 1,
+      last: last_tick,
     }
   }
 }

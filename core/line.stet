@@ -8,7 +8,13 @@ pub type Tick = Int
 
 pub const last_tick: Tick = Int.max_value()
 
+// The number of ticks that a rate is measured over.
+pub type Period = Int where it >= 1
+
 pub data Line { intercept: Integer, slope: Integer }
+
+// A value that is `line` divided by `per`, through the tick `last`.
+pub data Stretch { line: Line, per: Period, last: Tick }
 
 // A line's sign, which is -1, 0 or 1, and the last tick through which it keeps that sign.
 pub data SignRun { sign: Int, last: Tick }
@@ -17,6 +23,13 @@ pub spec fn Line.height(self, tick: Int) -> Int { @intercept.value() + @slope.va
 
 pub spec fn sign_of(number: Int) -> Int {
   if number < 0 { -1 } else if number == 0 { 0 } else { 1 }
+}
+
+// The height that stands for a whole number, on a line that's divided by `per`.
+pub fn scale(whole: Int, per: Period) -> Integer { Integer.from_int(whole).mul_int(per) }
+
+pub fn Line.flat(take height: Integer) -> Line {
+  Line { intercept: height, slope: Integer.from_int(0) }
 }
 
 pub fn Line.through(tick: Tick, height: Integer, take slope: Integer) -> Line {
@@ -31,6 +44,8 @@ pub fn Line.at(self, tick: Tick) -> Integer {
 
   @intercept.add(@slope.mul_int(tick))
 }
+
+pub fn Line.raise(edit self, amount: Integer) { @intercept = @intercept.add(amount) }
 
 pub fn Line.times(self, factor: Int) -> Line {
   claim every tick: Tick { result.height(tick) == @height(tick) * factor }
@@ -60,4 +75,20 @@ pub fn Line.sign_run(self, first: Tick) -> SignRun {
 
   // The root is after `first`, so if it isn't a tick at all, it's beyond the last one.
   SignRun { sign, last: before_root.to_int() else last_tick }
+}
+
+pub fn Stretch.zero(per: Period) -> Stretch {
+  Stretch { line: Line.flat(Integer.from_int(0)), per, last: last_tick }
+}
+
+// The greater of the line and zero, from `first` for as long as the line keeps its sign.
+pub fn Stretch.above_zero(take line: Line, per: Period, first: Tick) -> Stretch {
+  claim result.per == per and first <= result.last
+  claim every tick in first..=result.last {
+    result.line.height(tick) == max((old line).height(tick), 0)
+  }
+
+  run = line.sign_run(first)
+  if run.sign <= 0 { return Stretch { ..Stretch.zero(per), last: run.last } }
+  Stretch { line, per, last: run.last }
 }

@@ -1,15 +1,12 @@
-// A value that moves steadily, at a rate that may change at known ticks.
+// A value that moves steadily, at a rate and within limits that may change at known ticks.
 
 import big { Integer }
-import ./line { Line, Tick, last_tick }
+import ./limits { FloorAboveCeiling, Limits }
+import ./line { Line, Period, Stretch, Tick, last_tick, scale }
+import ./piece { Piece }
+import ./state { State }
 
-// The number of ticks that a rate is measured over.
-pub type Period = Int where it >= 1
-
-// A piece lasts until the next one starts. Its line is the value times the quantity's period, so
-// a fractional rate needs no rounding.
-type Piece { first: Tick, line: Line }
-
+// A piece lasts until the next one starts.
 pub type Quantity { pub readonly per: Period, pieces: List<Piece> } where pieces.size > 0
   claim every later in 0..@pieces.size {
     every earlier in 0..later { @pieces[earlier].first <= @pieces[later].first }
@@ -22,25 +19,29 @@ OutOfOrder is Shown {
   fn text(self) -> Text { "a change at tick {@at} can't follow one at tick {@latest}" }
 }
 
-// The exact value at a tick is this number divided by `per`.
-pub spec fn Quantity.scaled(self, tick: Int) -> Int { height_of(@pieces, tick) }
+// The value, rate and limits at a tick, after that tick's changes.
+pub spec fn Quantity.state(self, tick: Int) -> State { state_of(@pieces, @per, tick) }
 
-spec fn height_of(pieces: [Piece], tick: Int) -> Int {
-  last = pieces.last() else return 0
+// The exact value at a tick is this number divided by `per`.
+pub spec fn Quantity.scaled(self, tick: Int) -> Int { @state(tick).value }
+
+spec fn state_of(pieces: [Piece], per: Period, tick: Int) -> State {
+  last = pieces.last() else return State { per, value: 0, rate: 0, limits: Limits {} }
   if last.first <= tick {
-    last.line.height(tick)
+    last.state(per, tick)
   } else {
-    height_of(pieces[..pieces.size - 1], tick)
+    state_of(pieces[..pieces.size - 1], per, tick)
   }
 }
 
 // A quantity that is `value` at the tick `at`, and from then on moves evenly by `rate` in every
-// `per` ticks. It has no value before `at`.
+// `per` ticks. It has no value before `at`, and no limits until it's given some.
 pub fn Quantity.new(at: Tick, value: Int, rate: Int = 0, per: Period = 1) -> Quantity {
   claim result.per == per and result.start() == at and result.latest_change() == at
   claim every tick in at..=last_tick { result.scaled(tick) == value * per + rate * (tick - at) }
+  claim result.moves_from(at, State { per, value: value * per, rate, limits: Limits {} })
 
-  line = Line.through(at, Integer.from_int(value).mul_int(per), Integer.from_int(rate))
+  line = Line.through(at, scale(value, per), Integer.from_int(rate))
   Quantity { per, pieces: [Piece { first: at, line }] }
 }
 
@@ -57,46 +58,70 @@ pub fn Quantity.set_rate(edit self, at: Tick, rate: Int) fails OutOfOrder {
   claim fails == (at < before.latest_change())
   claim if fails OutOfOrder(late) { late.at == at and late.latest == before.latest_change() }
   claim if succeeds { @continues(before, at) } else { identical(self, before) }
-  claim if succeeds {
-    every tick in at..=last_tick { @scaled(tick) == before.scaled(at) + rate * (tick - at) }
-  }
+  claim if succeeds { @moves_from(at, before.state(at).with_rate(rate)) }
 
-  reached = @pieces[@pieces.size - 1].line.at(at)
-  @add_piece(at, Line.through(at, reached, Integer.from_int(rate)))
+  var piece = @next_piece(at)
+  piece.line = Line.through(at, piece.line.at(at), Integer.from_int(rate))
+  @pieces.push(piece)
 }
 
-// Jumps to `value` at the tick `at`, and carries on at the same rate.
+// Jumps to `value` at the tick `at`, or to the nearer limit, and carries on at the same rate.
 pub fn Quantity.set_value(edit self, at: Tick, value: Int) fails OutOfOrder {
   spec before = old self
 
   claim fails == (at < before.latest_change())
   claim if fails OutOfOrder(late) { late.at == at and late.latest == before.latest_change() }
   claim if succeeds { @continues(before, at) } else { identical(self, before) }
-  claim if succeeds {
-    every tick in at..=last_tick {
-      @scaled(tick) == value * @per + before.scaled(tick) - before.scaled(at)
-    }
-  }
+  claim if succeeds { @moves_from(at, before.state(at).with_value(value)) }
 
-  rate = @pieces[@pieces.size - 1].line.slope
-  @add_piece(at, Line.through(at, Integer.from_int(value).mul_int(@per), rate))
+  var piece = @next_piece(at)
+  piece.line = Line.through(at, scale(piece.limits.nearest(value), @per), piece.line.slope)
+  @pieces.push(piece)
 }
 
-// Adds `amount` to the exact value at the tick `at`, and carries on at the same rate. A negative
-// amount is a withdrawal.
+// Adds `amount` to the exact value at the tick `at`, as far as the limits allow, and carries on at
+// the same rate. A negative amount is a withdrawal.
 pub fn Quantity.deliver(edit self, at: Tick, amount: Int) fails OutOfOrder {
   spec before = old self
 
   claim fails == (at < before.latest_change())
   claim if fails OutOfOrder(late) { late.at == at and late.latest == before.latest_change() }
   claim if succeeds { @continues(before, at) } else { identical(self, before) }
-  claim if succeeds {
-    every tick in at..=last_tick { @scaled(tick) == before.scaled(tick) + amount * @per }
+  claim if succeeds { @moves_from(at, before.state(at).with_delivery(amount)) }
+
+  var piece = @next_piece(at)
+  piece.line.raise(scale(amount, @per))
+  piece.cut(@per)
+  @pieces.push(piece)
+}
+
+// Replaces both limits from the tick `at` on, so one that's left out is removed. A value that's
+// outside them is cut to the nearer one.
+pub fn Quantity.set_limits(edit self, at: Tick, floor: Int? = none, ceiling: Int? = none)
+    fails OutOfOrder | FloorAboveCeiling {
+  spec before = old self
+  spec is_late = at < before.latest_change()
+  spec are_crossed = floor is some(low) and ceiling is some(high) and low > high
+
+  claim if is_late {
+    fails OutOfOrder
+  } else if are_crossed {
+    fails FloorAboveCeiling
+  } else {
+    succeeds
   }
 
-  line = @pieces[@pieces.size - 1].line
-  height = line.at(at).add(Integer.from_int(amount).mul_int(@per))
-  @add_piece(at, Line.through(at, height, line.slope))
+  claim if fails OutOfOrder(late) { late.at == at and late.latest == before.latest_change() }
+  claim if fails FloorAboveCeiling(given) { floor == given.floor and ceiling == given.ceiling }
+  claim if succeeds { @continues(before, at) } else { identical(self, before) }
+  claim if succeeds {
+    @moves_from(at, before.state(at).with_limits(Limits { floor, ceiling }))
+  }
+
+  var piece = @next_piece(at)
+  piece.limits = Limits(floor, ceiling)
+  piece.cut(@per)
+  @pieces.push(piece)
 }
 
 // This quantity has the same past as `before`, up to its latest change, which is at `at`.
@@ -104,12 +129,21 @@ pub spec fn Quantity.continues(self, before: Quantity, at: Int) -> Bool {
   @per == before.per
     and @start() == before.start()
     and @latest_change() == at
-    and every tick in @start()..at { @scaled(tick) == before.scaled(tick) }
+    and every tick in @start()..at { @state(tick) == before.state(tick) }
 }
 
-fn Quantity.add_piece(edit self, at: Tick, take line: Line) {
+// The quantity is in this state at the tick `at`, and only its rate moves it from then on.
+pub spec fn Quantity.moves_from(self, at: Int, state: State) -> Bool {
+  every tick in at..=last_tick { @state(tick) == state.after(tick - at) }
+}
+
+// A piece for a change to alter, which starts where the old rate and limits lead by the tick `at`.
+fn Quantity.next_piece(self, at: Tick) -> Piece {
   if at < @latest_change() { fail OutOfOrder { at, latest: @latest_change() } }
-  @pieces.push(Piece { first: at, line })
+
+  var piece = Piece { ..@pieces[@pieces.size - 1], first: at }
+  piece.cut(@per)
+  piece
 }
 
 // The value at a tick, rounded down, or none before the start. This is for showing to people, as
@@ -126,16 +160,14 @@ pub fn Quantity.value_at(self, tick: Tick) -> Integer? {
   division.quotient
 }
 
-// A value that is `line` divided by `per`, through the tick `last`.
-pub data Stretch { line: Line, per: Period, last: Tick }
-
-// Finds how a quantity moves from `first` until its next change.
+// Finds how a quantity moves from `first` until its next change, or until a limit bends its course.
 pub fn stretch_from(quantity: Quantity, first: Tick) -> Stretch {
   proved require quantity.start() <= first
   claim result.per == quantity.per and first <= result.last
   claim every tick in first..=result.last { result.line.height(tick) == quantity.scaled(tick) }
 
   started = quantity.pieces.partition_point(piece => piece.first <= first)
-  last = if quantity.pieces.get(started) is some(next) { next.first - 1 } else { last_tick }
-  Stretch { line: quantity.pieces[started - 1].line, per: quantity.per, last }
+  var stretch = quantity.pieces[started - 1].stretch_from(quantity.per, first)
+  if quantity.pieces.get(started) is some(next) { stretch.last = min(stretch.last, next.first - 1) }
+  stretch
 }

@@ -1,6 +1,6 @@
 import crossings {
-  Change, Fields, NotStarted, OutOfOrder, Quantity, Rule, Rules, Span, UnknownField, constant,
-  field, last_tick,
+  Change, Fields, FloorAboveCeiling, NotStarted, OutOfOrder, Quantity, Rule, Rules, Span,
+  UnknownField, constant, field, last_tick,
 }
 
 type Status = empty | low | fine
@@ -69,9 +69,11 @@ test "a refusal's message says what's wrong" {
   unknown = UnknownField { name: "levle" }
   early = NotStarted { name: "level", start: 10 }
   late = OutOfOrder { at: 4, latest: 5 }
+  crossed = FloorAboveCeiling { floor: 5, ceiling: 4 }
   expect "{unknown}" == `there is no field named "levle"`
   expect "{early}" == `the field "level" has no value before tick 10`
   expect "{late}" == "a change at tick 4 can't follow one at tick 5"
+  expect "{crossed}" == "a floor of 5 can't be above a ceiling of 4"
 }
 
 test "the next change is the first whole tick past the crossing" {

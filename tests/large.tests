@@ -11,7 +11,12 @@ import random { Rng }
 
 type Which = Int where 0 <= it <= 1
 type Color = red | amber | green
-type Event = rate(Int) | value(Int) | delivery(Int)
+
+// The package refuses a floor above its ceiling, which tests/model.tests checks.
+data Bounds { floor: Int? = none, ceiling: Int? = none }
+  where (floor else Int.min_value()) <= (ceiling else Int.max_value())
+
+type Event = rate(Int) | value(Int) | delivery(Int) | limits(Bounds)
 
 // The earliest of a plan's ticks is its start, so that any generated ticks will do.
 data Plan { at: Int, value: Int, rate: Int, per: Period, events: List<(Int, Event)> }
@@ -32,22 +37,45 @@ fn moved(rate: Int, from: Int, to: Int) -> Integer {
   Integer.from_int(to).sub_int(from).mul_int(rate)
 }
 
-// The exact value is this over `per`.
-fn Plan.numerator_at(self, tick: Int) -> Integer {
-  var total = Integer.from_int(@value).mul_int(@per), rate = @rate, since = @start()
+// Each exact amount is its number over `per`.
+data Tank { per: Int, level: Integer, rate: Int, bounds: Bounds = Bounds {} }
+
+fn times(whole: Int, per: Int) -> Integer { Integer.from_int(whole).mul_int(per) }
+
+fn Tank.put(edit self, level: Integer) {
+  @level = if @bounds.floor is some(floor) and level.compare(times(floor, @per)) < 0 {
+    times(floor, @per)
+  } else if @bounds.ceiling is some(ceiling) and level.compare(times(ceiling, @per)) > 0 {
+    times(ceiling, @per)
+  } else {
+    level
+  }
+}
+
+fn Tank.pour(edit self, amount: Integer) { @put(@level.add(amount)) }
+
+fn Plan.tank_at(self, tick: Int) -> Tank {
+  var tank = Tank { per: @per, level: times(@value, @per), rate: @rate }, since = @start()
   for (at, event) in @in_order() {
     if at > tick { break }
-    total = total.add(moved(rate, since, at))
+    tank.pour(moved(tank.rate, since, at))
     since = at
     match event {
-      :rate(new_rate) => rate = new_rate
-      :value(value) => total = Integer.from_int(value).mul_int(@per)
-      :delivery(amount) => total = total.add(Integer.from_int(amount).mul_int(@per))
+      :rate(rate) => tank.rate = rate
+      :value(value) => tank.put(times(value, @per))
+      :delivery(amount) => tank.pour(times(amount, @per))
+      :limits(bounds) => {
+        tank.bounds = bounds
+        tank.pour(Integer.from_int(0))
+      }
     }
   }
 
-  total.add(moved(rate, since, tick))
+  tank.pour(moved(tank.rate, since, tick))
+  tank
 }
+
+fn Plan.numerator_at(self, tick: Int) -> Integer { @tank_at(tick).level }
 
 fn Plan.rounded_at(self, tick: Int) -> Integer? {
   @numerator_at(tick).div_rem_floor(Integer.from_int(@per))?.quotient
@@ -82,8 +110,9 @@ fn World.color_at(self, tick: Int) -> Color {
 
 fn midway(low: Int, high: Int) -> Int { Int((i128(low) + i128(high)) >> 1) }
 
-// The ticks after `first`, through `last`, at which the two sides change order. With no event in
-// between, both move in straight lines, so an order that has been left never comes back.
+// The ticks after `first`, through `last`, at which the two sides change order. An order that has
+// been left mustn't come back. It can't if both move in straight lines, or if one is a constant and
+// the other only moves one way.
 fn World.crossings(self, check: Check, first: Int, last: Int) -> List<Int> {
   if @order_at(check, first) == @order_at(check, last) { return [] }
   if first + 1 == last { return [last] }
@@ -92,21 +121,44 @@ fn World.crossings(self, check: Check, first: Int, last: Int) -> List<Int> {
   @crossings(check, first, middle) + @crossings(check, middle, last)
 }
 
-// Every tick from `from` on at which the outcome might be new, in order.
-fn World.turning_points(self, from: Int) -> List<Int> {
-  events = @plans.flat_map(plan => plan.events.map(dated => dated.0))
-  var firsts = ([from] + events.filter(at => at > from)).sorted()
-  firsts.dedup()
-
+// Adds the ticks at which each check's sides change order, between one of `firsts` and the next.
+fn World.split(self, firsts: [Int], checks: [Check]) -> List<Int> {
   var ticks = copy firsts
   for index, first in firsts {
     last = if firsts.get(index + 1) is some(next) { next - 1 } else { end_of_time }
-    for rule in @rules {
-      for check in rule.checks { ticks.append(@crossings(check, first, last)) }
+    for check in checks { ticks.append(@crossings(check, first, last)) }
+  }
+
+  distinct(ticks)
+}
+
+fn distinct(take ticks: List<Int>) -> List<Int> {
+  ticks.sort()
+  ticks.dedup()
+  ticks
+}
+
+// Compares each field with each limit that it's ever given.
+fn World.limit_checks(self) -> List<Check> {
+  var checks = List<Check>()
+  for which, plan in @plans {
+    for (_, event) in plan.events {
+      :limits(bounds) = event else continue
+      for bound in [bounds.floor, bounds.ceiling] {
+        limit = bound else continue
+        checks.push(Check { left: :field(which), relation: :equal_to, right: :constant(limit) })
+      }
     }
   }
 
-  ticks.sorted()
+  checks
+}
+
+// Every tick from `from` on at which the outcome might be new, in order.
+fn World.turning_points(self, from: Int) -> List<Int> {
+  events = @plans.flat_map(plan => plan.events.map(dated => dated.0))
+  bends = @split(distinct([from] + events.filter(at => at > from)), @limit_checks())
+  @split(bends, @rules.flat_map(rule => rule.checks))
 }
 
 fn World.timeline(self, from: Int) -> List<Span<Color>> {
@@ -128,6 +180,7 @@ fn Plan.real(self) -> Quantity {
       :rate(rate) => quantity.set_rate(at, rate)
       :value(value) => quantity.set_value(at, value)
       :delivery(amount) => quantity.deliver(at, amount)
+      :limits(bounds) => quantity.set_limits(at, bounds.floor, bounds.ceiling)
     }
   }
 
@@ -180,11 +233,21 @@ test "with any numbers, every answer agrees with bisection" (world: World, tick:
 // Each number of bits is as likely as any other.
 fn random_number(edit rng: Rng) -> Int { Int.wrap(rng.next()) >> rng.below(64) }
 
+fn random_bounds(edit rng: Rng) -> Bounds {
+  one = random_number(edit rng)
+  other = random_number(edit rng)
+  Bounds {
+    floor: if rng.below(3) == 0 { none } else { min(one, other) },
+    ceiling: if rng.below(3) == 0 { none } else { max(one, other) },
+  }
+}
+
 fn random_event(edit rng: Rng) -> Event {
-  match rng.below(3) {
+  match rng.below(4) {
     0 => :rate(random_number(edit rng))
     1 => :value(random_number(edit rng))
-    else => :delivery(random_number(edit rng))
+    2 => :delivery(random_number(edit rng))
+    else => :limits(random_bounds(edit rng))
   }
 }
 

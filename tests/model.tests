@@ -1,8 +1,8 @@
 // Compares the package with a model that steps one tick at a time, and shares none of its code.
 
 import crossings {
-  Change, Comparison, Fields, NotStarted, OutOfOrder, Quantity, Relation, Rule, Rules, Span, Term,
-  UnknownField, constant, field,
+  Change, Comparison, Fields, FloorAboveCeiling, NotStarted, OutOfOrder, Quantity, Relation, Rule,
+  Rules, Span, Term, UnknownField, constant, field,
 }
 import random { Rng }
 
@@ -12,7 +12,8 @@ type Per = Int where 1 <= it <= 3
 type Which = Int where 0 <= it <= 1
 type Color = red | amber | green
 
-type Event = rate(Small) | value(Small) | delivery(Small)
+data Bounds { floor: Small? = none, ceiling: Small? = none }
+type Event = rate(Small) | value(Small) | delivery(Small) | limits(Bounds)
 data Plan { start: Small, value: Small, rate: Small, per: Per, events: List<(Small, Event)> }
 type Side = field(Which) | constant(Small)
 data Check { left: Side, relation: Relation, right: Side }
@@ -25,28 +26,48 @@ type ShortRule = PlainRule where it.checks.size <= 3
 const earliest = -6
 const end = 30
 
-// Each period divides 6, so every value is a whole number of sixths. Events before the start are
-// left out.
-fn Plan.sixths_at(self, target: Int) -> Int {
-  var sixths: Int = @value * 6, rate: Int = @rate
+fn Event.refusal(self) -> FloorAboveCeiling? {
+  :limits(bounds) = self else return none
+  given = FloorAboveCeiling { floor: try bounds.floor, ceiling: try bounds.ceiling }
+  if given.floor > given.ceiling { given } else { none }
+}
+
+// Each period divides 6, so every amount is a whole number of sixths.
+data Tank { sixths: Int, rate: Int, bounds: Bounds = Bounds {} }
+
+fn Tank.put(edit self, sixths: Int) {
+  @sixths = sixths
+  if @bounds.floor is some(floor) { @sixths = max(@sixths, floor * 6) }
+  if @bounds.ceiling is some(ceiling) { @sixths = min(@sixths, ceiling * 6) }
+}
+
+fn Tank.pour(edit self, sixths: Int) { @put(@sixths + sixths) }
+
+// Events that are before the start, or are refused, are left out.
+fn Plan.tank_at(self, target: Int) -> Tank {
+  var tank = Tank { sixths: @value * 6, rate: @rate }
   for tick in @start..=target {
-    if tick > @start { sixths += rate * 6 / @per }
+    if tick > @start { tank.pour(tank.rate * 6 / @per) }
     for (at, event) in @events {
-      if at != tick { continue }
+      if at != tick or event.refusal() is not none { continue }
       match event {
-        :rate(new_rate) => rate = new_rate
-        :value(value) => sixths = value * 6
-        :delivery(amount) => sixths += amount * 6
+        :rate(rate) => tank.rate = rate
+        :value(value) => tank.put(value * 6)
+        :delivery(amount) => tank.pour(amount * 6)
+        :limits(bounds) => {
+          tank.bounds = bounds
+          tank.pour(0)
+        }
       }
     }
   }
 
-  sixths
+  tank
 }
 
 fn Side.sixths_at(self, plans: [Plan], tick: Int) -> Int {
   match self {
-    :field(which) => plans[which].sixths_at(tick)
+    :field(which) => plans[which].tank_at(tick).sixths
     :constant(value) => value * 6
   }
 }
@@ -108,6 +129,7 @@ fn apply(edit quantity: Quantity, at: Int, event: Event) {
     :rate(rate) => quantity.set_rate(at, rate)
     :value(value) => quantity.set_value(at, value)
     :delivery(amount) => quantity.deliver(at, amount)
+    :limits(bounds) => quantity.set_limits(at, bounds.floor, bounds.ceiling)
   }
 }
 
@@ -116,7 +138,7 @@ fn real_fields(plans: [Plan]) -> Fields {
   for which, plan in plans {
     var quantity = plan.real_start()
     for (at, event) in plan.events.sorted_by(dated => dated.0) {
-      if at >= plan.start { apply(edit quantity, at, event) }
+      if at >= plan.start and event.refusal() is none { apply(edit quantity, at, event) }
     }
 
     fields["{which}"] = quantity
@@ -228,7 +250,10 @@ test "changes in any order are refused, or agree with stepping" (plan: Plan) {
   var quantity = plan.real_start(), accepted = Plan { ..plan, events: [] }, latest = plan.start
   for (at, event) in plan.events {
     if at < latest {
-      expect apply(edit quantity, at, event) fails refusal and refusal == OutOfOrder { at, latest }
+      expect apply(edit quantity, at, event) fails OutOfOrder(late)
+        and late == OutOfOrder { at, latest }
+    } else if event.refusal() is some(crossed) {
+      expect apply(edit quantity, at, event) fails FloorAboveCeiling(given) and given == crossed
     } else {
       apply(edit quantity, at, event)
       accepted.events.push((at, event))
@@ -239,17 +264,22 @@ test "changes in any order are refused, or agree with stepping" (plan: Plan) {
   expect quantity.start() == plan.start and quantity.latest_change() == latest
   expect quantity.value_at(plan.start - 1) is none
   for tick in plan.start..=end {
-    expect quantity.value_at(tick)?.to_int() == accepted.sixths_at(tick).floor_div(6)
+    expect quantity.value_at(tick)?.to_int() == accepted.tank_at(tick).sixths.floor_div(6)
   }
 }
 
 fn random_small(edit rng: Rng) -> Small { rng.below(13) - 6 }
 
+fn random_limit(edit rng: Rng) -> Small? {
+  if rng.below(3) == 0 { none } else { random_small(edit rng) }
+}
+
 fn random_event(edit rng: Rng) -> Event {
-  match rng.below(3) {
+  match rng.below(4) {
     0 => :rate(random_small(edit rng))
     1 => :value(random_small(edit rng))
-    else => :delivery(random_small(edit rng))
+    2 => :delivery(random_small(edit rng))
+    else => :limits(Bounds { floor: random_limit(edit rng), ceiling: random_limit(edit rng) })
   }
 }
 
@@ -286,7 +316,7 @@ fn random_rule(edit rng: Rng) -> PlainRule {
 // The outcome seldom changes more than a few times in the generated cases above.
 test "busy timelines agree with stepping" {
   var rng = random.new(1), busy = 0
-  for _ in 0..2000 {
+  for _ in 0..4000 {
     rules = List.filled_by(5, _ => random_rule(edit rng))
     plans = List.filled_by(2, _ => random_plan(edit rng, earliest))
     if compare_with_stepping(rules, plans, earliest) >= 6 { busy += 1 }
@@ -309,7 +339,7 @@ fn long_rule(edit rng: Rng) -> PlainRule {
 
 test "many long rules agree with stepping" {
   var rng = random.new(3), busy = 0
-  for _ in 0..300 {
+  for _ in 0..600 {
     rules = List.filled_by(rng.below(20), _ => long_rule(edit rng))
     plans = List.filled_by(2, _ => random_plan(edit rng, earliest))
     if compare_with_stepping(rules, plans, earliest) >= 6 { busy += 1 }

@@ -1,0 +1,36 @@
+// How a quantity moves from one change until the next.
+//
+// A piece's line is the value times the quantity's period, so a fractional rate needs no rounding.
+// The line starts within the limits and runs straight through them, and is cut when it's read. So
+// nothing is stored when a limit is reached, and a later change has nothing to undo.
+
+import ./limits { Limits }
+import ./line { Line, Period, Stretch, Tick }
+import ./state { State }
+
+pub data Piece { first: Tick, line: Line, limits: Limits = Limits {} }
+
+pub spec fn Piece.state(self, per: Period, tick: Int) -> State {
+  State { per, value: @line.height(tick), rate: @line.slope.value(), limits: @limits }.cut()
+}
+
+// Moves the line so that it starts within the limits.
+pub fn Piece.cut(edit self, per: Period) {
+  excess = @limits.excess_from(@line, per, @first).line.at(@first)
+  lack = @limits.lack_from(@line, per, @first).line.at(@first)
+  @line.raise(lack.sub(excess))
+}
+
+// How the value moves from `first` until it reaches or leaves a limit.
+pub fn Piece.stretch_from(self, per: Period, first: Tick) -> Stretch {
+  claim result.per == per and first <= result.last
+  claim every tick in first..=result.last { result.line.height(tick) == @state(per, tick).value }
+
+  excess = @limits.excess_from(@line, per, first)
+  lack = @limits.lack_from(@line, per, first)
+  Stretch {
+    line: @line.minus(excess.line.minus(lack.line)),
+    per,
+    last: min(excess.last, lack.last),
+  }
+}

@@ -1,0 +1,111 @@
+// Cases worked out by hand, for quantities that have limits.
+
+import crossings {
+  Change, Comparison, Fields, FloorAboveCeiling, OutOfOrder, Quantity, Rule, Rules, constant, field,
+  last_tick,
+}
+
+fn rules_of(ordered: [(Comparison, Text)], otherwise: Text = "no") -> Rules<Text> {
+  Rules { ordered: ordered.map(rule => Rule { when: [rule.0], outcome: rule.1 }), otherwise }
+}
+
+fn tank(level: Quantity) -> Fields { Map.of_pairs([("level", level)]) }
+
+fn timeline(rules: Rules<Text>, fields: Fields, through: Int) -> Text {
+  rules.timeline(fields, from: 0, through: through)
+    .map(span => "{span.outcome} {span.first}-{span.last}")
+    .join(", ")
+}
+
+fn values(quantity: Quantity, ticks: [Int]) -> Text {
+  ticks.map(tick => quantity.value_at(tick)?.decimal() else "none").join(" ")
+}
+
+test "a tank that ran dry has no debt to work off" {
+  var level = Quantity(at: 0, value: 100, rate: -3)
+  level.set_limits(at: 0, floor: 0, ceiling: 100)
+  level.set_rate(at: 100, rate: 10)
+  rules = rules_of(
+    [(field("level").at_most(constant(0)), "empty"), (field("level").below(constant(20)), "low")],
+    otherwise: "fine",
+  )
+
+  expect timeline(rules, tank(level), through: 200)
+    == "fine 0-26, low 27-33, empty 34-100, low 101-101, fine 102-200"
+  expect values(level, [200]) == "100"
+}
+
+test "a limit that's reached between two ticks is equaled at the later one, and is no change" {
+  var level = Quantity(at: 0, value: 100, rate: -3)
+  level.set_limits(at: 0, floor: 0)
+  rules = rules_of([
+    (field("level").equal_to(constant(-2)), "negative"),
+    (field("level").equal_to(constant(0)), "zero"),
+  ])
+
+  expect rules.next_change(tank(level), now: 0) == Change<Text> { at: 34, outcome: "zero" }
+  expect rules.next_change(tank(level), now: 34) is none
+  expect level.latest_change() == 0
+
+  level.deliver(at: 20, amount: 50)
+  expect rules.next_change(tank(level), now: 0) == Change<Text> { at: 50, outcome: "zero" }
+}
+
+test "an empty tank keeps its rate, so it drains again after a refill" {
+  var level = Quantity(at: 0, value: 10, rate: -3)
+  level.set_limits(at: 0, floor: 0)
+  level.deliver(at: 50, amount: 7)
+  level.set_value(at: 60, value: 5)
+  expect values(level, [49, 50, 51, 53, 60, 61, 62, last_tick]) == "0 7 4 0 5 2 0 0"
+}
+
+test "each of a tick's changes is cut at once" {
+  var level = Quantity(at: 0, value: 90)
+  level.set_limits(at: 0, floor: 0, ceiling: 100)
+  var reversed = copy level
+
+  level.deliver(at: 5, amount: 30)
+  level.deliver(at: 5, amount: -30)
+  level.set_value(at: 6, value: 130)
+  expect values(level, [5, 6]) == "70 100"
+
+  reversed.deliver(at: 5, amount: -30)
+  reversed.deliver(at: 5, amount: 30)
+  expect values(reversed, [5]) == "90"
+
+  rules = rules_of([(field("level").at_least(constant(100)), "full")])
+  expect rules.next_change(tank(level), now: 0) == Change<Text> { at: 6, outcome: "full" }
+}
+
+fn lowered_and_lifted() -> Quantity {
+  var level = Quantity(at: 0, value: 80, rate: 2)
+  level.set_limits(at: 0, ceiling: 100)
+  level.set_limits(at: 20, ceiling: 60)
+  level.set_limits(at: 30)
+  level
+}
+
+test "new limits replace the old ones, and cut the value at their own tick" {
+  level = lowered_and_lifted()
+  expect values(level, [19, 20, 30, 31]) == "100 60 60 62"
+}
+
+test "a floor may equal the ceiling" {
+  var level = Quantity(at: 0, value: 0, rate: each(-1, 0, 1))
+  level.set_limits(at: 1, floor: 5, ceiling: 5)
+  expect values(level, [0, 1, 2, last_tick]) == "0 5 5 5"
+}
+
+test "refused limits and deliveries alter nothing" {
+  var level = lowered_and_lifted()
+  expect level.set_limits(at: 40, floor: 5, ceiling: 4) fails FloorAboveCeiling {
+    floor: 5,
+    ceiling: 4,
+  }
+
+  expect level.set_limits(at: 29, floor: 5, ceiling: 4) fails OutOfOrder { at: 29, latest: 30 }
+  expect level.deliver(at: 29, amount: 1) fails OutOfOrder { at: 29, latest: 30 }
+
+  level.deliver(at: 30, amount: 1)
+  expect values(level, [31]) == "63"
+}
