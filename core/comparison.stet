@@ -186,7 +186,7 @@ fn Term.stretch(self, fields: Fields, first: Tick) -> Stretch {
   claim every tick in first..=result.last { result.line.height(tick) == @numerator(fields, tick) }
 
   match self {
-    :field(name) => stretch_from(fields.get(name) else never, first)
+    :field(name) => stretch_from(fields.get(name) else never, :value, first)
     :constant(value) => Stretch {
       line: Line.flat(Integer.from_int(value)),
       per: 1,

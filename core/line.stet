@@ -92,3 +92,8 @@ pub fn Stretch.above_zero(take line: Line, per: Period, first: Tick) -> Stretch 
   if run.sign <= 0 { return Stretch { ..Stretch.zero(per), last: run.last } }
   Stretch { line, per, last: run.last }
 }
+
+pub fn Stretch.raised(take self, amount: Integer) -> Stretch {
+  @line.raise(amount)
+  self
+}

@@ -4,7 +4,7 @@ import big { Integer }
 import ./limits { FloorAboveCeiling, Limits }
 import ./line { Line, Period, Stretch, Tick, last_tick, scale }
 import ./piece { Piece }
-import ./state { State }
+import ./state { Measure, State }
 
 // A piece lasts until the next one starts.
 pub type Quantity { pub readonly per: Period, pieces: List<Piece> } where pieces.size > 0
@@ -19,14 +19,14 @@ OutOfOrder is Shown {
   fn text(self) -> Text { "a change at tick {@at} can't follow one at tick {@latest}" }
 }
 
-// The value, rate and limits at a tick, after that tick's changes.
+// The value, rate, limits and totals at a tick, after that tick's changes.
 pub spec fn Quantity.state(self, tick: Int) -> State { state_of(@pieces, @per, tick) }
 
 // The exact value at a tick is this number divided by `per`.
 pub spec fn Quantity.scaled(self, tick: Int) -> Int { @state(tick).value }
 
 spec fn state_of(pieces: [Piece], per: Period, tick: Int) -> State {
-  last = pieces.last() else return State { per, value: 0, rate: 0, limits: Limits {} }
+  last = pieces.last() else return State { per, value: 0, rate: 0 }
   if last.first <= tick {
     last.state(per, tick)
   } else {
@@ -39,7 +39,7 @@ spec fn state_of(pieces: [Piece], per: Period, tick: Int) -> State {
 pub fn Quantity.new(at: Tick, value: Int, rate: Int = 0, per: Period = 1) -> Quantity {
   claim result.per == per and result.start() == at and result.latest_change() == at
   claim every tick in at..=last_tick { result.scaled(tick) == value * per + rate * (tick - at) }
-  claim result.moves_from(at, State { per, value: value * per, rate, limits: Limits {} })
+  claim result.moves_from(at, State { per, value: value * per, rate })
 
   line = Line.through(at, scale(value, per), Integer.from_int(rate))
   Quantity { per, pieces: [Piece { first: at, line }] }
@@ -65,7 +65,8 @@ pub fn Quantity.set_rate(edit self, at: Tick, rate: Int) fails OutOfOrder {
   @pieces.push(piece)
 }
 
-// Jumps to `value` at the tick `at`, or to the nearer limit, and carries on at the same rate.
+// Jumps to `value` at the tick `at`, or to the nearer limit, and carries on at the same rate. A new
+// value is a reading, so what's cut from it is neither spill nor shortfall.
 pub fn Quantity.set_value(edit self, at: Tick, value: Int) fails OutOfOrder {
   spec before = old self
 
@@ -154,20 +155,47 @@ pub fn Quantity.value_at(self, tick: Tick) -> Integer? {
     whole.value() * @per <= @scaled(tick) < (whole.value() + 1) * @per
   }
 
+  @rounded_at(:value, tick)
+}
+
+// All that a ceiling has cut off by this tick, rounded down, or none before the start.
+pub fn Quantity.spill_at(self, tick: Tick) -> Integer? {
+  claim (result is none) == (tick < @start())
+  claim if result is some(whole) {
+    whole.value() * @per <= @state(tick).spill < (whole.value() + 1) * @per
+  }
+
+  @rounded_at(:spill, tick)
+}
+
+// All that a floor has made up by this tick, which is demand that went unmet. It's rounded down, or
+// none before the start.
+pub fn Quantity.shortfall_at(self, tick: Tick) -> Integer? {
+  claim (result is none) == (tick < @start())
+  claim if result is some(whole) {
+    whole.value() * @per <= @state(tick).shortfall < (whole.value() + 1) * @per
+  }
+
+  @rounded_at(:shortfall, tick)
+}
+
+fn Quantity.rounded_at(self, measure: Measure, tick: Tick) -> Integer? {
   if tick < @start() { return none }
-  scaled = stretch_from(self, tick).line.at(tick)
+  scaled = stretch_from(self, measure, tick).line.at(tick)
   division = scaled.div_rem_floor(Integer.from_int(@per)) else never
   division.quotient
 }
 
-// Finds how a quantity moves from `first` until its next change, or until a limit bends its course.
-pub fn stretch_from(quantity: Quantity, first: Tick) -> Stretch {
+// Finds how a measure moves from `first` until the next change, or until a limit bends its course.
+pub fn stretch_from(quantity: Quantity, measure: Measure, first: Tick) -> Stretch {
   proved require quantity.start() <= first
   claim result.per == quantity.per and first <= result.last
-  claim every tick in first..=result.last { result.line.height(tick) == quantity.scaled(tick) }
+  claim every tick in first..=result.last {
+    result.line.height(tick) == quantity.state(tick).scaled(measure)
+  }
 
   started = quantity.pieces.partition_point(piece => piece.first <= first)
-  var stretch = quantity.pieces[started - 1].stretch_from(quantity.per, first)
+  var stretch = quantity.pieces[started - 1].stretch_from(measure, quantity.per, first)
   if quantity.pieces.get(started) is some(next) { stretch.last = min(stretch.last, next.first - 1) }
   stretch
 }

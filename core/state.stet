@@ -1,11 +1,29 @@
 // What a quantity is at one tick, in exact numbers. The claims about quantities are worded in these
-// terms, and no code uses them.
+// terms.
 
 import ./limits { Limits }
 import ./line { Period }
 
-// The exact value is `value` divided by `per`, so `rate` is what one tick adds to it.
-pub spec data State { per: Period, value: Int, rate: Int, limits: Limits }
+// What can be read from a quantity.
+pub type Measure = value | spill | shortfall
+
+// Each exact measure is its number here divided by `per`, so `rate` is what one tick adds.
+pub spec data State {
+  per: Period,
+  value: Int,
+  rate: Int,
+  limits: Limits = Limits {},
+  spill: Int = 0,
+  shortfall: Int = 0,
+}
+
+internal spec fn State.scaled(self, measure: Measure) -> Int {
+  match measure {
+    :value => @value
+    :spill => @spill
+    :shortfall => @shortfall
+  }
+}
 
 // How far the value is above the ceiling.
 pub spec fn State.excess(self) -> Int {
@@ -17,7 +35,15 @@ pub spec fn State.lack(self) -> Int {
   if @limits.floor is some(floor) { max(floor * @per - @value, 0) } else { 0 }
 }
 
-pub spec fn State.cut(self) -> State { State { ..self, value: @value - @excess() + @lack() } }
+// Brings the value within the limits, and counts the difference.
+pub spec fn State.cut(self) -> State {
+  State {
+    ..self,
+    value: @value - @excess() + @lack(),
+    spill: @spill + @excess(),
+    shortfall: @shortfall + @lack(),
+  }
+}
 
 pub spec fn State.after(self, ticks: Int) -> State {
   State { ..self, value: @value + @rate * ticks }.cut()
@@ -25,8 +51,10 @@ pub spec fn State.after(self, ticks: Int) -> State {
 
 pub spec fn State.with_rate(self, rate: Int) -> State { State { ..self, rate } }
 
+// A new value is a reading, so its cut isn't counted.
 pub spec fn State.with_value(self, value: Int) -> State {
-  State { ..self, value: value * @per }.cut()
+  reading = State { ..self, value: value * @per }
+  State { ..self, value: reading.cut().value }
 }
 
 pub spec fn State.with_delivery(self, amount: Int) -> State {

@@ -11,6 +11,7 @@ import random { Rng }
 
 type Which = Int where 0 <= it <= 1
 type Color = red | amber | green
+type Gauge = level | spill | shortfall
 
 // The package refuses a floor above its ceiling, which tests/model.tests checks.
 data Bounds { floor: Int? = none, ceiling: Int? = none }
@@ -38,7 +39,14 @@ fn moved(rate: Int, from: Int, to: Int) -> Integer {
 }
 
 // Each exact amount is its number over `per`.
-data Tank { per: Int, level: Integer, rate: Int, bounds: Bounds = Bounds {} }
+data Tank {
+  per: Int,
+  level: Integer,
+  rate: Int,
+  bounds: Bounds = Bounds {},
+  spill: Integer = Integer.from_int(0),
+  shortfall: Integer = Integer.from_int(0),
+}
 
 fn times(whole: Int, per: Int) -> Integer { Integer.from_int(whole).mul_int(per) }
 
@@ -52,7 +60,12 @@ fn Tank.put(edit self, level: Integer) {
   }
 }
 
-fn Tank.pour(edit self, amount: Integer) { @put(@level.add(amount)) }
+fn Tank.pour(edit self, amount: Integer) {
+  wanted = @level.add(amount)
+  @put(wanted)
+  lost = wanted.sub(@level)
+  if lost.sign() > 0 { @spill = @spill.add(lost) } else { @shortfall = @shortfall.sub(lost) }
+}
 
 fn Plan.tank_at(self, tick: Int) -> Tank {
   var tank = Tank { per: @per, level: times(@value, @per), rate: @rate }, since = @start()
@@ -75,15 +88,22 @@ fn Plan.tank_at(self, tick: Int) -> Tank {
   tank
 }
 
-fn Plan.numerator_at(self, tick: Int) -> Integer { @tank_at(tick).level }
+fn Plan.numerator_at(self, gauge: Gauge, tick: Int) -> Integer {
+  tank = @tank_at(tick)
+  match gauge {
+    :level => tank.level
+    :spill => tank.spill
+    :shortfall => tank.shortfall
+  }
+}
 
-fn Plan.rounded_at(self, tick: Int) -> Integer? {
-  @numerator_at(tick).div_rem_floor(Integer.from_int(@per))?.quotient
+fn Plan.rounded_at(self, gauge: Gauge, tick: Int) -> Integer? {
+  @numerator_at(gauge, tick).div_rem_floor(Integer.from_int(@per))?.quotient
 }
 
 fn World.fraction_at(self, side: Side, tick: Int) -> (Integer, Int) {
   match side {
-    :field(which) => (@plans[which].numerator_at(tick), @plans[which].per)
+    :field(which) => (@plans[which].numerator_at(:level, tick), @plans[which].per)
     :constant(value) => (Integer.from_int(value), 1)
   }
 }
@@ -216,7 +236,9 @@ fn compare_with_bisection(world: World, tick: Int) -> List<Span<Color>> {
   for index, span in spans {
     change = spans.get(index + 1).map(next => Change { at: next.first, outcome: next.outcome })
     for now in [span.first, midway(span.first, span.last), span.last] {
-      expect level.value_at(now) == world.plans[0].rounded_at(now)
+      expect level.value_at(now) == world.plans[0].rounded_at(:level, now)
+      expect level.spill_at(now) == world.plans[0].rounded_at(:spill, now)
+      expect level.shortfall_at(now) == world.plans[0].rounded_at(:shortfall, now)
       expect rules.outcome_at(fields, now) == span.outcome
       expect rules.next_change(fields, now) == change
       expect rules.timeline(fields, from, now) == spans[..index] + [Span { ..span, last: now }]
@@ -270,7 +292,7 @@ fn random_plan(edit rng: Rng) -> Plan {
 // numbers would seldom tie by chance.
 fn random_check(edit rng: Rng, plans: [Plan]) -> Check {
   which = rng.below(2)
-  reached = plans[which].rounded_at(random_number(edit rng))?.to_int()
+  reached = plans[which].rounded_at(:level, random_number(edit rng))?.to_int()
   right: Side = if reached is some(value) and rng.below(3) > 0 {
     :constant(value)
   } else {

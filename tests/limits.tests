@@ -21,6 +21,14 @@ fn values(quantity: Quantity, ticks: [Int]) -> Text {
   ticks.map(tick => quantity.value_at(tick)?.decimal() else "none").join(" ")
 }
 
+fn spills(quantity: Quantity, ticks: [Int]) -> Text {
+  ticks.map(tick => quantity.spill_at(tick)?.decimal() else "none").join(" ")
+}
+
+fn shortfalls(quantity: Quantity, ticks: [Int]) -> Text {
+  ticks.map(tick => quantity.shortfall_at(tick)?.decimal() else "none").join(" ")
+}
+
 test "a tank that ran dry has no debt to work off" {
   var level = Quantity(at: 0, value: 100, rate: -3)
   level.set_limits(at: 0, floor: 0, ceiling: 100)
@@ -33,6 +41,8 @@ test "a tank that ran dry has no debt to work off" {
   expect timeline(rules, tank(level), through: 200)
     == "fine 0-26, low 27-33, empty 34-100, low 101-101, fine 102-200"
   expect values(level, [200]) == "100"
+  expect shortfalls(level, [-1, 0, 200]) == "none 0 200"
+  expect spills(level, [-1, 0, 200]) == "none 0 900"
 }
 
 test "a limit that's reached between two ticks is equaled at the later one, and is no change" {
@@ -68,10 +78,12 @@ test "each of a tick's changes is cut at once" {
   level.deliver(at: 5, amount: -30)
   level.set_value(at: 6, value: 130)
   expect values(level, [5, 6]) == "70 100"
+  expect spills(level, [5, 6]) == "20 20"  // What's cut from a new value isn't counted.
 
   reversed.deliver(at: 5, amount: -30)
   reversed.deliver(at: 5, amount: 30)
   expect values(reversed, [5]) == "90"
+  expect spills(reversed, [5]) == "0"
 
   rules = rules_of([(field("level").at_least(constant(100)), "full")])
   expect rules.next_change(tank(level), now: 0) == Change<Text> { at: 6, outcome: "full" }
@@ -88,6 +100,7 @@ fn lowered_and_lifted() -> Quantity {
 test "new limits replace the old ones, and cut the value at their own tick" {
   level = lowered_and_lifted()
   expect values(level, [19, 20, 30, 31]) == "100 60 60 62"
+  expect spills(level, [19, 20, 30, 31]) == "18 60 80 80"
 }
 
 test "a floor may equal the ceiling" {
@@ -108,4 +121,17 @@ test "refused limits and deliveries alter nothing" {
 
   level.deliver(at: 30, amount: 1)
   expect values(level, [31]) == "63"
+}
+
+test "a total keeps its fraction, and is read rounded down" {
+  var stock = Quantity(at: 0, value: 10, rate: -1, per: 3)
+  stock.set_limits(at: 0, floor: 0)
+  stock.deliver(at: 1, amount: 5)
+  expect shortfalls(stock, [47, 48]) == "0 1"
+}
+
+test "a total can outgrow an Int" {
+  var stock = Quantity(at: 0, value: 0, rate: Int.min_value())
+  stock.set_limits(at: 0, floor: 0)
+  expect shortfalls(stock, [2]) == "18446744073709551616"
 }

@@ -33,7 +33,7 @@ fn Event.refusal(self) -> FloorAboveCeiling? {
 }
 
 // Each period divides 6, so every amount is a whole number of sixths.
-data Tank { sixths: Int, rate: Int, bounds: Bounds = Bounds {} }
+data Tank { sixths: Int, rate: Int, bounds: Bounds = Bounds {}, spill: Int = 0, shortfall: Int = 0 }
 
 fn Tank.put(edit self, sixths: Int) {
   @sixths = sixths
@@ -41,7 +41,11 @@ fn Tank.put(edit self, sixths: Int) {
   if @bounds.ceiling is some(ceiling) { @sixths = min(@sixths, ceiling * 6) }
 }
 
-fn Tank.pour(edit self, sixths: Int) { @put(@sixths + sixths) }
+fn Tank.pour(edit self, sixths: Int) {
+  wanted = @sixths + sixths
+  @put(wanted)
+  if wanted > @sixths { @spill += wanted - @sixths } else { @shortfall += @sixths - wanted }
+}
 
 // Events that are before the start, or are refused, are left out.
 fn Plan.tank_at(self, target: Int) -> Tank {
@@ -263,8 +267,12 @@ test "changes in any order are refused, or agree with stepping" (plan: Plan) {
 
   expect quantity.start() == plan.start and quantity.latest_change() == latest
   expect quantity.value_at(plan.start - 1) is none
+  expect quantity.spill_at(plan.start - 1) is none and quantity.shortfall_at(plan.start - 1) is none
   for tick in plan.start..=end {
-    expect quantity.value_at(tick)?.to_int() == accepted.tank_at(tick).sixths.floor_div(6)
+    tank = accepted.tank_at(tick)
+    expect quantity.value_at(tick)?.to_int() == tank.sixths.floor_div(6)
+    expect quantity.spill_at(tick)?.to_int() == tank.spill.floor_div(6)
+    expect quantity.shortfall_at(tick)?.to_int() == tank.shortfall.floor_div(6)
   }
 }
 
