@@ -62,6 +62,20 @@ pub fn field(name: Str) -> Term {
   :field(name)
 }
 
+// All that a field's ceiling has cut off so far.
+pub fn spill(name: Str) -> Term {
+  claim result is :spill(named) and named == name
+
+  :spill(name)
+}
+
+// All that a field's floor has made up so far.
+pub fn shortfall(name: Str) -> Term {
+  claim result is :shortfall(named) and named == name
+
+  :shortfall(name)
+}
+
 pub fn constant(value: Int) -> Term {
   claim result == :constant(value)
 

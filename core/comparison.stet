@@ -1,4 +1,4 @@
-// Comparisons between fields and constants.
+// Comparisons between fields, their totals and constants.
 
 import big { Integer }
 import ./line { Line, Stretch, Tick, last_tick }
@@ -7,7 +7,7 @@ import ./quantity { Quantity, stretch_from }
 // Each field's quantity, by the name that rules use for it.
 pub type Fields = Map<Text, Quantity>
 
-pub type Term = field(Text) | constant(Int)
+pub type Term = field(Text) | constant(Int) | spill(Text) | shortfall(Text)
 pub type Relation = below | at_most | equal_to | other_than | at_least | above
 pub data Comparison { left: Term, relation: Relation, right: Term }
 
@@ -63,7 +63,9 @@ pub fn Term.above(take self, take right: Term) -> Comparison {
 
 pub spec fn Term.has_value(self, fields: Fields, tick: Int) -> Bool {
   match self {
-    :field(name) => fields.get(name) is some(quantity) and quantity.start() <= tick
+    :field(name) | :spill(name) | :shortfall(name) => {
+      fields.get(name) is some(quantity) and quantity.start() <= tick
+    }
     :constant(_) => true
   }
 }
@@ -74,11 +76,16 @@ pub spec fn Term.numerator(self, fields: Fields, tick: Int) -> Int {
   match self {
     :field(name) => if fields.get(name) is some(quantity) { quantity.scaled(tick) } else { 0 }
     :constant(value) => value
+    :spill(name) => fields.get(name)?.state(tick).spill else 0
+    :shortfall(name) => fields.get(name)?.state(tick).shortfall else 0
   }
 }
 
 pub spec fn Term.denominator(self, fields: Fields) -> Int {
-  if self is :field(name) and fields.get(name) is some(quantity) { quantity.per } else { 1 }
+  match self {
+    :field(name) | :spill(name) | :shortfall(name) => fields.get(name)?.per else 1
+    :constant(_) => 1
+  }
 }
 
 pub spec fn Comparison.has_values(self, fields: Fields, tick: Int) -> Bool {
@@ -88,7 +95,9 @@ pub spec fn Comparison.has_values(self, fields: Fields, tick: Int) -> Bool {
 // `name` is the side that has no value, or the left side if neither has one.
 pub spec fn Comparison.first_lacks(self, name: Str, fields: Fields, tick: Int) -> Bool {
   side = if @left.has_value(fields, tick) { @right } else { @left }
-  side is :field(named) and named == name and not side.has_value(fields, tick)
+  side is :field(named) | :spill(named) | :shortfall(named)
+    and named == name
+    and not side.has_value(fields, tick)
 }
 
 // What a comparison means: it compares two exact fractions.
@@ -122,7 +131,7 @@ pub fn check_values(comparison: Comparison, fields: Fields, tick: Tick) {
 }
 
 fn Term.check_value(self, fields: Fields, tick: Tick) {
-  :field(name) = self else return
+  :field(name) | :spill(name) | :shortfall(name) = self else return
   quantity = fields.get(name) else fail UnknownField { name }
   if tick < quantity.start() { fail NotStarted { name, start: quantity.start() } }
 }
@@ -137,7 +146,7 @@ pub fn evaluate(comparison: Comparison, fields: Fields, tick: Tick) -> Bool {
 // Whether something holds, and a tick through which that's sure to stay so. It may stay so longer.
 pub data Verdict { holds: Bool, last: Tick }
 
-// The verdict lasts until the two sides meet, part or cross, or either has a change.
+// The verdict lasts until the two sides meet, part or cross, or either changes course.
 pub fn verdict_from(comparison: Comparison, fields: Fields, first: Tick) -> Verdict {
   proved require comparison.has_values(fields, first)
   claim first <= result.last
@@ -187,6 +196,8 @@ fn Term.stretch(self, fields: Fields, first: Tick) -> Stretch {
 
   match self {
     :field(name) => stretch_from(fields.get(name) else never, :value, first)
+    :spill(name) => stretch_from(fields.get(name) else never, :spill, first)
+    :shortfall(name) => stretch_from(fields.get(name) else never, :shortfall, first)
     :constant(value) => Stretch {
       line: Line.flat(Integer.from_int(value)),
       per: 1,

@@ -5,6 +5,7 @@
 import big { Integer }
 import crossings {
   Change, Comparison, Fields, Period, Quantity, Relation, Rule, Rules, Span, constant, field,
+  shortfall, spill,
 }
 
 import random { Rng }
@@ -23,7 +24,7 @@ type Event = rate(Int) | value(Int) | delivery(Int) | limits(Bounds)
 data Plan { at: Int, value: Int, rate: Int, per: Period, events: List<(Int, Event)> }
   where events.size <= 4
 
-type Side = field(Which) | constant(Int)
+type Side = field(Which, Gauge) | constant(Int)
 data Check { left: Side, relation: Relation, right: Side }
 data PlainRule { checks: List<Check>, color: Color } where checks.size <= 2
 data World { rules: List<PlainRule>, plans: [Plan; 2] } where rules.size <= 4
@@ -103,7 +104,7 @@ fn Plan.rounded_at(self, gauge: Gauge, tick: Int) -> Integer? {
 
 fn World.fraction_at(self, side: Side, tick: Int) -> (Integer, Int) {
   match side {
-    :field(which) => (@plans[which].numerator_at(:level, tick), @plans[which].per)
+    :field(which, gauge) => (@plans[which].numerator_at(gauge, tick), @plans[which].per)
     :constant(value) => (Integer.from_int(value), 1)
   }
 }
@@ -166,7 +167,11 @@ fn World.limit_checks(self) -> List<Check> {
       :limits(bounds) = event else continue
       for bound in [bounds.floor, bounds.ceiling] {
         limit = bound else continue
-        checks.push(Check { left: :field(which), relation: :equal_to, right: :constant(limit) })
+        checks.push(Check {
+          left: :field(which, :level),
+          relation: :equal_to,
+          right: :constant(limit),
+        })
       }
     }
   }
@@ -209,7 +214,9 @@ fn Plan.real(self) -> Quantity {
 
 fn Side.term(self) -> crossings.Term {
   match self {
-    :field(which) => field("{which}")
+    :field(which, :level) => field("{which}")
+    :field(which, :spill) => spill("{which}")
+    :field(which, :shortfall) => shortfall("{which}")
     :constant(value) => constant(value)
   }
 }
@@ -290,16 +297,24 @@ fn random_plan(edit rng: Rng) -> Plan {
 
 // Where it can, this takes as its constant a value that the field has at some tick, since large
 // numbers would seldom tie by chance.
-fn random_check(edit rng: Rng, plans: [Plan]) -> Check {
+fn random_check(edit rng: Rng, plans: [Plan], gauges: [Gauge]) -> Check {
   which = rng.below(2)
-  reached = plans[which].rounded_at(:level, random_number(edit rng))?.to_int()
+  gauge = gauges[rng.below(gauges.size)]
+  reached = plans[which].rounded_at(gauge, random_number(edit rng))?.to_int()
   right: Side = if reached is some(value) and rng.below(3) > 0 {
     :constant(value)
   } else {
-    :field(1 - which)
+    :field(1 - which, gauges[rng.below(gauges.size)])
   }
 
-  Check { left: :field(which), relation: Relation.all[rng.below(6)], right }
+  Check { left: :field(which, gauge), relation: Relation.all[rng.below(6)], right }
+}
+
+fn random_rules(edit rng: Rng, plans: [Plan], gauges: [Gauge]) -> List<PlainRule> {
+  List.filled_by(4, _ => PlainRule {
+    checks: List.filled_by(rng.below(2) + 1, _ => random_check(edit rng, plans, gauges)),
+    color: Color.all[rng.below(3)],
+  })
 }
 
 // The generated numbers above are mostly small or extreme, and seldom cross in between.
@@ -307,15 +322,28 @@ test "busy timelines with large numbers agree with bisection" {
   var rng = random.new(3), busy = 0, far_ties = 0
   for _ in 0..3000 {
     plans = [random_plan(edit rng), random_plan(edit rng)]
-    rules = List.filled_by(4, _ => PlainRule {
-      checks: List.filled_by(rng.below(2) + 1, _ => random_check(edit rng, plans)),
-      color: Color.all[rng.below(3)],
-    })
-
+    rules = random_rules(edit rng, plans, [:level])
     spans = compare_with_bisection(World { rules, plans }, Int.min_value())
     if spans.size >= 4 { busy += 1 }
     if spans.any(span => span.first == span.last and span.first > 1 << 32) { far_ties += 1 }
   }
 
   expect busy >= 200 and far_ties >= 40
+}
+
+fn random_plan_with_limits(edit rng: Rng) -> Plan {
+  plan = random_plan(edit rng)
+  opening: (Int, Event) = (plan.start(), :limits(random_bounds(edit rng)))
+  Plan { ..plan, events: [opening] + plan.events.first_items(3) }
+}
+
+test "busy timelines of large totals agree with bisection" {
+  var rng = random.new(4), busy = 0
+  for _ in 0..2000 {
+    plans = [random_plan_with_limits(edit rng), random_plan_with_limits(edit rng)]
+    rules = random_rules(edit rng, plans, Gauge.all)
+    if compare_with_bisection(World { rules, plans }, Int.min_value()).size >= 3 { busy += 1 }
+  }
+
+  expect busy >= 100
 }

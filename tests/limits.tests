@@ -1,8 +1,8 @@
 // Cases worked out by hand, for quantities that have limits.
 
 import crossings {
-  Change, Comparison, Fields, FloorAboveCeiling, OutOfOrder, Quantity, Rule, Rules, constant, field,
-  last_tick,
+  Change, Comparison, Fields, FloorAboveCeiling, NotStarted, OutOfOrder, Quantity, Rule, Rules,
+  UnknownField, constant, field, last_tick, shortfall, spill,
 }
 
 fn rules_of(ordered: [(Comparison, Text)], otherwise: Text = "no") -> Rules<Text> {
@@ -128,10 +128,50 @@ test "a total keeps its fraction, and is read rounded down" {
   stock.set_limits(at: 0, floor: 0)
   stock.deliver(at: 1, amount: 5)
   expect shortfalls(stock, [47, 48]) == "0 1"
+
+  rules = rules_of([
+    (shortfall("level").above(constant(0)), "short"),
+    (field("level").equal_to(constant(0)), "zero"),
+  ])
+
+  expect timeline(rules, tank(stock), through: 60) == "no 0-44, zero 45-45, short 46-60"
 }
 
 test "a total can outgrow an Int" {
   var stock = Quantity(at: 0, value: 0, rate: Int.min_value())
   stock.set_limits(at: 0, floor: 0)
   expect shortfalls(stock, [2]) == "18446744073709551616"
+}
+
+test "a total compares with another field" {
+  var a = Quantity(at: 0, value: 0, rate: 3), b = Quantity(at: 0, value: 20, rate: -1)
+  a.set_limits(at: 0, ceiling: 10)
+  b.set_limits(at: 0, floor: 10)
+  fields: Fields = Map.of_pairs([("a", a), ("b", b)])
+  var rules = rules_of([
+    (field("a").equal_to(field("b")), "level"),
+    (spill("a").equal_to(field("b")), "exact"),
+    (spill("a").at_least(field("b")), "over"),
+  ])
+
+  expect timeline(rules, fields, through: last_tick) == "no 0-7, over 8-9, level 10-{last_tick}"
+
+  rules.ordered.push(Rule { when: [spill("c").above(constant(0))], outcome: "spilled" })
+  expect rules.outcome_at(fields, 0) fails UnknownField { name: "c" }
+  expect rules.next_change(fields, 0) fails UnknownField { name: "c" }
+  expect rules.timeline(fields, 0) fails UnknownField { name: "c" }
+}
+
+test "a total is refused before its field's start" {
+  rules = rules_of([(constant(0).below(each(spill("level"), shortfall("level"))), "cut")])
+  fields = tank(Quantity(at: 10, value: 0))
+  expect rules.outcome_at(fields, 9) fails NotStarted { name: "level", start: 10 }
+  expect rules.outcome_at(fields, 10) == "no"
+}
+
+test "a shortfall that's far off is found at once" {
+  var stock = Quantity(at: 0, value: 1_000_000_000_000_000_000, rate: -1)
+  stock.set_limits(at: 0, floor: 0)
+  rules = rules_of([(shortfall("level").above(constant(0)), "short")])
+  expect rules.next_change(tank(stock), now: 0)?.at == 1_000_000_000_000_000_001
 }

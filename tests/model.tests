@@ -2,7 +2,7 @@
 
 import crossings {
   Change, Comparison, Fields, FloorAboveCeiling, NotStarted, OutOfOrder, Quantity, Relation, Rule,
-  Rules, Span, Term, UnknownField, constant, field,
+  Rules, Span, Term, UnknownField, constant, field, shortfall, spill,
 }
 import random { Rng }
 
@@ -15,7 +15,7 @@ type Color = red | amber | green
 data Bounds { floor: Small? = none, ceiling: Small? = none }
 type Event = rate(Small) | value(Small) | delivery(Small) | limits(Bounds)
 data Plan { start: Small, value: Small, rate: Small, per: Per, events: List<(Small, Event)> }
-type Side = field(Which) | constant(Small)
+type Side = field(Which) | constant(Small) | spill(Which) | shortfall(Which)
 data Check { left: Side, relation: Relation, right: Side }
 
 data PlainRule { checks: List<Check>, color: Color }
@@ -73,6 +73,8 @@ fn Side.sixths_at(self, plans: [Plan], tick: Int) -> Int {
   match self {
     :field(which) => plans[which].tank_at(tick).sixths
     :constant(value) => value * 6
+    :spill(which) => plans[which].tank_at(tick).spill
+    :shortfall(which) => plans[which].tank_at(tick).shortfall
   }
 }
 
@@ -100,7 +102,7 @@ fn refusal_at(rules: [PlainRule], plans: [Plan], tick: Int) -> Refusal? {
   for rule in rules {
     for one in rule.checks {
       for side in [one.left, one.right] {
-        :field(which) = side else continue
+        :field(which) | :spill(which) | :shortfall(which) = side else continue
         plan = plans.get(which) else return :unknown(UnknownField { name: "{which}" })
         if tick < plan.start {
           return :early(NotStarted { name: "{which}", start: plan.start })
@@ -155,6 +157,8 @@ fn Side.term(self) -> Term {
   match self {
     :field(which) => field("{which}")
     :constant(value) => constant(value)
+    :spill(which) => spill("{which}")
+    :shortfall(which) => shortfall("{which}")
   }
 }
 
@@ -328,6 +332,42 @@ test "busy timelines agree with stepping" {
     rules = List.filled_by(5, _ => random_rule(edit rng))
     plans = List.filled_by(2, _ => random_plan(edit rng, earliest))
     if compare_with_stepping(rules, plans, earliest) >= 6 { busy += 1 }
+  }
+
+  expect busy >= 100
+}
+
+fn random_side(edit rng: Rng) -> Side {
+  match rng.below(4) {
+    0 => :field(rng.below(2))
+    1 => :spill(rng.below(2))
+    2 => :shortfall(rng.below(2))
+    else => :constant(random_small(edit rng))
+  }
+}
+
+// Each field has both limits from its start, or its totals would mostly stay at 0.
+test "busy timelines of totals agree with stepping" {
+  var rng = random.new(4), busy = 0
+  for _ in 0..2000 {
+    rules = List.filled_by(5, _ => {
+      checks = List.filled_by(2, _ => Check {
+        left: random_side(edit rng),
+        relation: Relation.all[rng.below(6)],
+        right: random_side(edit rng),
+      })
+
+      PlainRule { checks, color: Color.all[rng.below(3)] }
+    })
+
+    plans = List.filled_by(2, _ => {
+      var plan = random_plan(edit rng, earliest)
+      bounds = Bounds { floor: -rng.below(4), ceiling: rng.below(4) }
+      plan.events.insert(0, (earliest, :limits(bounds)))
+      plan
+    })
+
+    if compare_with_stepping(rules, plans, earliest) >= 4 { busy += 1 }
   }
 
   expect busy >= 100
