@@ -32,6 +32,8 @@ pub fn Line.flat(take height: Integer) -> Line {
   Line { intercept: height, slope: Integer.from_int(0) }
 }
 
+pub fn Line.zero() -> Line { Line.flat(Integer.from_int(0)) }
+
 pub fn Line.through(tick: Tick, height: Integer, take slope: Integer) -> Line {
   claim result.slope.value() == (old slope).value()
   claim result.height(tick) == height.value()
@@ -45,12 +47,22 @@ pub fn Line.at(self, tick: Tick) -> Integer {
   @intercept.add(@slope.mul_int(tick))
 }
 
+pub fn Line.move_to(edit self, tick: Tick, height: Integer) {
+  @intercept = height.sub(@slope.mul_int(tick))
+}
+
 pub fn Line.raise(edit self, amount: Integer) { @intercept = @intercept.add(amount) }
 
 pub fn Line.times(self, factor: Int) -> Line {
   claim every tick: Tick { result.height(tick) == @height(tick) * factor }
 
   Line { intercept: @intercept.mul_int(factor), slope: @slope.mul_int(factor) }
+}
+
+pub fn Line.plus(self, other: Line) -> Line {
+  claim every tick: Tick { result.height(tick) == @height(tick) + other.height(tick) }
+
+  Line { intercept: @intercept.add(other.intercept), slope: @slope.add(other.slope) }
 }
 
 pub fn Line.minus(self, other: Line) -> Line {
@@ -77,9 +89,7 @@ pub fn Line.sign_run(self, first: Tick) -> SignRun {
   SignRun { sign, last: before_root.to_int() else last_tick }
 }
 
-pub fn Stretch.zero(per: Period) -> Stretch {
-  Stretch { line: Line.flat(Integer.from_int(0)), per, last: last_tick }
-}
+pub fn Stretch.zero(per: Period) -> Stretch { Stretch { line: Line.zero(), per, last: last_tick } }
 
 // The greater of the line and zero, from `first` for as long as the line keeps its sign.
 pub fn Stretch.above_zero(take line: Line, per: Period, first: Tick) -> Stretch {
@@ -89,11 +99,5 @@ pub fn Stretch.above_zero(take line: Line, per: Period, first: Tick) -> Stretch 
   }
 
   run = line.sign_run(first)
-  if run.sign <= 0 { return Stretch { ..Stretch.zero(per), last: run.last } }
-  Stretch { line, per, last: run.last }
-}
-
-pub fn Stretch.raised(take self, amount: Integer) -> Stretch {
-  @line.raise(amount)
-  self
+  Stretch { line: if run.sign > 0 { line } else { Line.zero() }, per, last: run.last }
 }

@@ -6,53 +6,82 @@
 
 import big { Integer }
 import ./limits { Limits }
-import ./line { Line, Period, Stretch, Tick }
+import ./line { Line, Period, Stretch, Tick, last_tick, scale }
 import ./state { Measure, State }
 
-// The totals are those at `first`, and are also multiplied by the period.
-pub data Piece {
-  first: Tick,
-  line: Line,
-  limits: Limits = Limits {},
+// There's no ledger until limits are first set, so a quantity that has none doesn't pay for them.
+pub data Piece { first: Tick, line: Line, ledger: Box<Ledger>? = none }
+
+// The totals are those at the piece's first tick, and are also multiplied by the period.
+pub data Ledger {
+  limits: Limits,
   spill: Integer = Integer.from_int(0),
   shortfall: Integer = Integer.from_int(0),
 }
 
 pub spec fn Piece.state(self, per: Period, tick: Int) -> State {
+  free = State { per, value: @line.height(tick), rate: @line.slope.value() }
+  ledger = @ledger else return free
   State {
-    per,
-    value: @line.height(tick),
-    rate: @line.slope.value(),
-    limits: @limits,
-    spill: @spill.value(),
-    shortfall: @shortfall.value(),
+    ..free,
+    limits: ledger.limits,
+    spill: ledger.spill.value(),
+    shortfall: ledger.shortfall.value(),
   }.cut()
 }
 
 // Moves the line so that it starts within the limits, and adds the difference to a total.
 pub fn Piece.cut(edit self, per: Period) {
-  excess = @limits.excess_from(@line, per, @first).line.at(@first)
-  lack = @limits.lack_from(@line, per, @first).line.at(@first)
+  edit ledger = @ledger else return
+  excess = ledger.limits.excess_from(@line, per, @first).line.at(@first)
+  lack = ledger.limits.lack_from(@line, per, @first).line.at(@first)
   @line.raise(lack.sub(excess))
-  @spill = @spill.add(excess)
-  @shortfall = @shortfall.add(lack)
+  ledger.spill = ledger.spill.add(excess)
+  ledger.shortfall = ledger.shortfall.add(lack)
 }
 
-// How a measure moves from `first` until the value reaches or leaves a limit.
-pub fn Piece.stretch_from(self, measure: Measure, per: Period, first: Tick) -> Stretch {
-  claim result.per == per and first <= result.last
+pub fn Piece.set_value(edit self, value: Int, per: Period) {
+  allowed = @ledger?.limits.nearest(value) else value
+  @line.move_to(@first, scale(allowed, per))
+}
+
+pub fn Piece.set_limits(edit self, limits: Limits, per: Period) {
+  if edit @ledger is some(ledger) {
+    ledger.limits = limits
+  } else {
+    @ledger = Box.of(Ledger { limits })
+  }
+
+  @cut(per)
+}
+
+// How a measure moves from `first` through `last`, or until the value reaches or leaves a limit.
+pub fn Piece.stretch(self, measure: Measure, per: Period, first: Tick, last: Tick) -> Stretch {
+  proved require first <= last
+  claim result.per == per and first <= result.last <= last
   claim every tick in first..=result.last {
     result.line.height(tick) == @state(per, tick).scaled(measure)
   }
 
-  excess = @limits.excess_from(@line, per, first)
-  lack = @limits.lack_from(@line, per, first)
-  match measure {
-    :value => {
-      line = @line.minus(excess.line.minus(lack.line))
-      Stretch { line, per, last: min(excess.last, lack.last) }
-    }
-    :spill => excess.raised(@spill)
-    :shortfall => lack.raised(@shortfall)
+  if @ledger is some(ledger) { return ledger.stretch(@line, measure, per, first, last) }
+  Stretch { line: if measure is :value { @line } else { Line.zero() }, per, last }
+}
+
+fn Ledger.stretch(
+  self,
+  uncut: Line,
+  measure: Measure,
+  per: Period,
+  first: Tick,
+  last: Tick,
+) -> Stretch {
+  excess = @limits.excess_from(uncut, per, first)
+  lack = @limits.lack_from(uncut, per, first)
+  line = match measure {
+    :value => uncut.minus(excess.line).plus(lack.line)
+    :spill => Line.flat(@spill).plus(excess.line)
+    :shortfall => Line.flat(@shortfall).plus(lack.line)
   }
+
+  Stretch { line, per, last: min(last, min(excess.last, lack.last)) }
 }

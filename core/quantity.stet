@@ -76,7 +76,7 @@ pub fn Quantity.set_value(edit self, at: Tick, value: Int) fails OutOfOrder {
   claim if succeeds { @moves_from(at, before.state(at).with_value(value)) }
 
   var piece = @next_piece(at)
-  piece.line = Line.through(at, scale(piece.limits.nearest(value), @per), piece.line.slope)
+  piece.set_value(value, @per)
   @pieces.push(piece)
 }
 
@@ -120,8 +120,7 @@ pub fn Quantity.set_limits(edit self, at: Tick, floor: Int? = none, ceiling: Int
   }
 
   var piece = @next_piece(at)
-  piece.limits = Limits(floor, ceiling)
-  piece.cut(@per)
+  piece.set_limits(Limits(floor, ceiling), @per)
   @pieces.push(piece)
 }
 
@@ -195,7 +194,6 @@ pub fn stretch_from(quantity: Quantity, measure: Measure, first: Tick) -> Stretc
   }
 
   started = quantity.pieces.partition_point(piece => piece.first <= first)
-  var stretch = quantity.pieces[started - 1].stretch_from(measure, quantity.per, first)
-  if quantity.pieces.get(started) is some(next) { stretch.last = min(stretch.last, next.first - 1) }
-  stretch
+  last = if quantity.pieces.get(started) is some(next) { next.first - 1 } else { last_tick }
+  quantity.pieces[started - 1].stretch(measure, quantity.per, first, last)
 }
