@@ -20,18 +20,25 @@ pub data Ledger {
 }
 
 pub spec fn Piece.state(self, per: Period, tick: Int) -> State {
-  free = State { per, value: @line.height(tick), rate: @line.slope.value() }
+  @opening(per).after(tick - @first)
+}
+
+// The state at the first tick, before any cut.
+pub spec fn Piece.opening(self, per: Period) -> State {
+  free = State { per, value: @line.height(@first), rate: @line.slope.value() }
   ledger = @ledger else return free
   State {
     ..free,
     limits: ledger.limits,
     spill: ledger.spill.value(),
     shortfall: ledger.shortfall.value(),
-  }.cut()
+  }
 }
 
 // Moves the line so that it starts within the limits, and adds the difference to a total.
 pub fn Piece.cut(edit self, per: Period) {
+  claim @first == old @first and @opening(per) == (old self).opening(per).cut()
+
   edit ledger = @ledger else return
   excess = ledger.limits.excess_from(@line, per, @first).line.at(@first)
   lack = ledger.limits.lack_from(@line, per, @first).line.at(@first)
@@ -41,11 +48,15 @@ pub fn Piece.cut(edit self, per: Period) {
 }
 
 pub fn Piece.set_value(edit self, value: Int, per: Period) {
+  claim @first == old @first and @opening(per) == (old self).opening(per).with_value(value)
+
   allowed = @ledger?.limits.nearest(value) else value
   @line.move_to(@first, scale(allowed, per))
 }
 
 pub fn Piece.set_limits(edit self, limits: Limits, per: Period) {
+  claim @first == old @first and @opening(per) == (old self).opening(per).with_limits(limits)
+
   if edit @ledger is some(ledger) {
     ledger.limits = limits
   } else {

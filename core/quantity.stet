@@ -139,6 +139,8 @@ pub spec fn Quantity.moves_from(self, at: Int, state: State) -> Bool {
 
 // A piece for a change to alter, which starts where the old rate and limits lead by the tick `at`.
 fn Quantity.next_piece(self, at: Tick) -> Piece {
+  claim if succeeds { result.first == at and result.opening(@per) == @state(at) }
+
   if at < @latest_change() { fail OutOfOrder { at, latest: @latest_change() } }
 
   var piece = Piece { ..@pieces[@pieces.size - 1], first: at }
