@@ -2,7 +2,8 @@
 // and the package's users can't import it.
 
 import ./crossings {
-  Comparison, Fields, Period, Quantity, Rule, Rules, Span, Term, Tick, constant, covers, field,
+  Comparison, Fields, Period, Quantity, Rule, Rules, Span, State, Term, Tick, constant, covers,
+  field, last_tick, shortfall, spill,
 }
 
 // Rules whose outcome is whether one comparison holds.
@@ -10,7 +11,7 @@ fn whether(take comparison: Comparison) -> Rules<Bool> {
   Rules { ordered: [Rule { when: [comparison], outcome: true }], otherwise: false }
 }
 
-// The next four laws follow a comparison from the words that build it to the outcome. They hold
+// The next five laws follow a comparison from the words that build it to the outcome. They hold
 // it against plain numbers, so they'd also catch a mistake in `Comparison.is_true`.
 pub proof fn a_field_compares_with_a_constant(fields: Fields, name: Str, limit: Int, tick: Tick) {
   claim if fields.get(name) is some(level) and level.start() <= tick {
@@ -41,6 +42,21 @@ pub proof fn two_fields_compare(fields: Fields, left: Str, right: Str, tick: Tic
 
 pub proof fn two_constants_compare(fields: Fields, left: Int, right: Int, tick: Tick) {
   claim compare_as(constant(left), constant(right), fields, tick, left, right)
+}
+
+// The other side may be a constant, a field or another total.
+pub proof fn totals_compare_on_either_side(fields: Fields, name: Str, other: Term, tick: Tick) {
+  require other.has_value(fields, tick)
+
+  claim if fields.get(name) is some(level) and level.start() <= tick {
+    spilled = level.state(tick).spill * other.denominator(fields)
+    unmet = level.state(tick).shortfall * other.denominator(fields)
+    theirs = other.numerator(fields, tick) * level.per
+    compare_as(spill(name), other, fields, tick, spilled, theirs)
+      and compare_as(other, spill(name), fields, tick, theirs, spilled)
+      and compare_as(shortfall(name), other, fields, tick, unmet, theirs)
+      and compare_as(other, shortfall(name), fields, tick, theirs, unmet)
+  }
 }
 
 // By each of the six words, `left` compares with `right` as the number `a` does with `b`.
@@ -226,6 +242,98 @@ pub fn levels_meet_at(a: Course, b: Course, now: Tick) -> Tick? {
   rules = whether(field("a").equal_to(field("b")))
   prove every tick in now..=Int.max_value() { rules.outcome(fields, tick) == a.meets(b, tick) }
   rules.next_change(fields, now)?.at
+}
+
+// The claims on a quantity's changes all rest on `State.cut`. The next four laws say what a caller
+// relies on without it.
+pub proof fn a_quantity_is_within_its_limits(level: Quantity, tick: Tick) {
+  require level.start() <= tick
+
+  spec limits = level.state(tick).limits
+
+  claim if limits.floor is some(floor) { level.scaled(tick) >= floor * level.per }
+  claim if limits.ceiling is some(ceiling) { level.scaled(tick) <= ceiling * level.per }
+}
+
+// Each tick's movement goes to the value or to a total, and only to a total if the value ends on
+// that limit. So a quantity isn't held back early, and has no debt to work off.
+pub proof fn only_a_limit_holds_a_quantity_back(level: Quantity, tick: Tick) {
+  require level.latest_change() <= tick < last_tick
+
+  spec now = level.state(tick)
+  spec next = level.state(tick + 1)
+
+  claim next.rate == now.rate and next.limits == now.limits
+  claim accounted_for(level, tick + 1) == accounted_for(level, tick) + now.rate
+  claim next.spill == now.spill
+    or (now.limits.ceiling is some(ceiling) and next.value == ceiling * level.per)
+  claim next.shortfall == now.shortfall
+    or (now.limits.floor is some(floor) and next.value == floor * level.per)
+  claim (now.rate > 0 or next.spill == now.spill)
+    and (now.rate < 0 or next.shortfall == now.shortfall)
+}
+
+pub fn a_new_value_is_only_a_reading(edit level: Quantity, at: Tick, value: Int) {
+  spec before = (old level).state(at)
+  spec allowed =
+    min(max(value, before.limits.floor else value), before.limits.ceiling else Int.max_value())
+
+  claim if succeeds {
+    level.state(at) == State { ..before, value: allowed * level.per }
+  }
+
+  level.set_value(at, value)
+}
+
+// Whatever a quantity's past, it's then changed by just what its rates and deliveries give, less
+// the spill, plus the shortfall, until it's given a new value.
+pub fn nothing_goes_missing(edit level: Quantity, steps: [Step]) {
+  spec before = old level
+
+  claim if succeeds { adds_up(level, before, steps) }
+
+  for done, step in steps {
+    invariant level.per == before.per and level.start() == before.start()
+    invariant before.latest_change() <= level.latest_change()
+    invariant level.state(last_tick).rate == rate_after(before, steps[..done])
+    invariant adds_up(level, before, steps[..done])
+
+    match step.action {
+      :rate(rate) => level.set_rate(step.at, rate)
+      :delivery(amount) => level.deliver(step.at, amount)
+      :limits(floor, ceiling) => level.set_limits(step.at, floor, ceiling)
+    }
+  }
+}
+
+// Any change but a new value.
+pub data Step { at: Tick, action: Action }
+pub type Action = rate(Int) | delivery(Int) | limits(Int?, Int?)
+
+spec fn adds_up(level: Quantity, before: Quantity, steps: [Step]) -> Bool {
+  opening = accounted_for(before, before.latest_change())
+  every tick in before.latest_change()..=last_tick {
+    accounted_for(level, tick) == opening + given(before, steps, tick)
+  }
+}
+
+spec fn accounted_for(level: Quantity, tick: Int) -> Int {
+  level.scaled(tick) + level.state(tick).spill - level.state(tick).shortfall
+}
+
+// What the rates and deliveries have given by this tick, times `per`.
+spec fn given(before: Quantity, steps: [Step], tick: Int) -> Int {
+  step = steps.last() else return rate_after(before, steps) * (tick - before.latest_change())
+  earlier = steps[..steps.size - 1]
+  if tick < step.at { return given(before, earlier, tick) }
+
+  delivered = if step.action is :delivery(amount) { amount * before.per } else { 0 }
+  given(before, earlier, step.at) + delivered + rate_after(before, steps) * (tick - step.at)
+}
+
+spec fn rate_after(before: Quantity, steps: [Step]) -> Int {
+  step = steps.last() else return before.state(last_tick).rate
+  if step.action is :rate(rate) { rate } else { rate_after(before, steps[..steps.size - 1]) }
 }
 
 // A user's release proves the package's claims again for their type of outcome, and is refused if

@@ -12,6 +12,15 @@ pub type Quantity { pub readonly per: Period, pieces: List<Piece> } where pieces
     every earlier in 0..later { @pieces[earlier].first <= @pieces[later].first }
   }
 
+  // Neither total is ever negative, or falls.
+  claim every tick in @start()..=last_tick {
+    @state(tick).spill >= 0 and @state(tick).shortfall >= 0
+  }
+  claim every tick in @start()..last_tick {
+    @state(tick).spill <= @state(tick + 1).spill
+      and @state(tick).shortfall <= @state(tick + 1).shortfall
+  }
+
 // A change was dated before one that the quantity already has.
 pub data OutOfOrder { at: Tick, latest: Tick }
 
