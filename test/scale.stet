@@ -3,6 +3,7 @@
 
 import crossings {
   Change, Comparison, Fields, Quantity, Relation, Rule, Rules, Span, constant, field, last_tick,
+  shortfall, spill,
 }
 import random
 import tasks
@@ -53,6 +54,36 @@ fn check_many_changes(count: Size) {
   overdrawn = Rules<Int> { ordered: [level_below(0, 1)], otherwise: 0 }
   if overdrawn.next_change(fields, now: 0) != Change { at: 10 * count + 10, outcome: 1 } {
     fail Wrong { what: "the next change after many that alter nothing" }
+  }
+}
+
+// Every ten ticks, 9 arrive at an empty tank that holds 7. So 2 spill, it runs dry between the
+// third tick and the fourth, and 13 of the demand for 20 go unmet.
+fn check_many_deliveries(count: Size) {
+  var level = Quantity(at: 0, value: 0, rate: -2)
+  level.set_limits(at: 0, floor: 0, ceiling: 7)
+  for round in 0..count { level.deliver(at: 10 * round, amount: 9) }
+  fields = tank(level)
+
+  expected = List.filled_by(2 * count, half => Span<Int> {
+    first: 5 * half - half % 2,
+    last: if half == 2 * count - 1 { last_tick } else { 5 * half + 3 + half % 2 },
+    outcome: half % 2,
+  })
+
+  empty = Rules<Int> { ordered: [level_below(1, 1)], otherwise: 0 }
+  if empty.timeline(fields, from: 0) != expected {
+    fail Wrong { what: "the timeline of many deliveries" }
+  }
+
+  when: List<Comparison> = [
+    spill("level").at_most(constant(2 * count)),
+    shortfall("level").equal_to(constant(13 * count)),
+  ]
+
+  settled = Rules<Int> { ordered: [Rule { when, outcome: 1 }], otherwise: 0 }
+  if settled.next_change(fields, now: 0) != Change { at: 10 * count, outcome: 1 } {
+    fail Wrong { what: "the totals of many deliveries" }
   }
 }
 
@@ -109,6 +140,7 @@ fn cpu(time: Duration) -> tasks.Limits { tasks.Limits { cpu: :total(time) } }
 fn main() {
   tasks.isolated(limits: cpu(15s), () => check_many_rules(10_000))
   tasks.isolated(limits: cpu(60s), () => check_many_changes(1_000_000))
+  tasks.isolated(limits: cpu(150s), () => check_many_deliveries(1_000_000))
   for (rule_count, width) in [(100_000, 1), (4, 5_000), (1, 20_000)] {
     tasks.isolated(limits: cpu(15s), () => check_idle_crossings(rule_count, width))
   }
