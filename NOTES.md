@@ -19,7 +19,6 @@ None.
 - At each tick, the movement since the tick before comes first, under the old rate and limits. That tick's changes then apply in the order given, each cut to the limits at once, and rules only see the result.
 - A new value, a delivery and new limits apply at their own tick. A new rate first shows in the value at the tick after.
 - A quantity on a limit keeps its rate. It leaves as soon as that rate turns inward, with no debt to work off.
-- The totals count what's cut from movement, from deliveries and by new limits, but not what's cut from a new value.
 - Reaching a limit isn't a change, so it never makes another one out of order.
 - Limits that are out of order are refused as that, even if their floor is also above their ceiling.
 - A quantity keeps every change, so any tick can be asked about, and its memory grows with them.

@@ -44,12 +44,48 @@ demo/main.stet also compares two fields, and sleeps from one change to the next 
 | `Quantity(at, value, rate = 0, per = 1)` | Starts at `value`, and moves evenly by `rate` in every `per` ticks. If a tick is a minute, `rate: -70, per: 60` loses 70 an hour. |
 | `set_rate(at, rate)` | Goes on from the value reached, at a new rate over the same `per`. |
 | `set_value(at, value)` | Jumps to a value, and keeps the rate. |
+| `deliver(at, amount)` | Adds to the exact value, and keeps the rate. A negative amount is a withdrawal. |
+| `set_limits(at, floor = none, ceiling = none)` | Replaces both limits, so one that you leave out is removed. Fails with `FloorAboveCeiling` if the floor is above the ceiling. |
 | `value_at(tick)` | Returns the value for display, rounded down to a `big.Integer`, or none before the start. |
+| `spill_at(tick)`, `shortfall_at(tick)` | Return all that a ceiling has cut off so far, and all that a floor has made up, in the same way. |
 
-Add changes in order of time, or they fail with `OutOfOrder`. A quantity doesn't stop at zero unless you set its rate to 0. `per` has to be at least 1, or your call panics, so check one that comes from outside with `Period.of`.
+Add changes in order of time, or they fail with `OutOfOrder`. A quantity doesn't stop at zero unless you give it that floor. `per` has to be at least 1, or your call panics, so check one that comes from outside with `Period.of`.
+
+### A tank with limits
+```stet
+import local/crossings { Fields, Quantity, Rule, Rules, constant, field, shortfall }
+
+fn main() {
+  var level = Quantity(at: 0, value: 100, rate: -3)
+  level.set_limits(at: 0, floor: 0, ceiling: 100)
+  level.deliver(at: 50, amount: 120)  // It ran dry at 34, and only has room for 100.
+
+  if level.spill_at(50) is some(spilled) and level.shortfall_at(50) is some(unmet) {
+    Console.print("{spilled} spilled, {unmet} unmet")  // 20 spilled, 50 unmet
+  }
+
+  rules = Rules<Text> {
+    ordered: [
+      Rule { when: [shortfall("level").above(constant(60))], outcome: "penalty" },
+      Rule { when: [field("level").equal_to(constant(0))], outcome: "empty" },
+    ],
+    otherwise: "fine",
+  }
+
+  var fields = Fields()
+  fields["level"] = level
+
+  // 0-33 fine, 34-49 empty, 50-83 fine, 84-86 empty, 87-100 penalty
+  for span in rules.timeline(fields, from: 0, through: 100) {
+    Console.print("{span.first}-{span.last} {span.outcome}")
+  }
+}
+```
+
+A quantity starts with no limits. Once it reaches one, it stays exactly on it while its rate pushes outward. A delivery, a new value or new limits that would leave it outside cut it to the nearer limit. Each cut adds to the spill or the shortfall, except that of a new value, which is only a reading.
 
 ## Rules
-The first rule whose comparisons all hold gives the outcome. For "or", give two rules the same outcome. Compare a `field` or a `constant` with another by `below`, `at_most`, `equal_to`, `other_than`, `at_least` or `above`. Values are compared as exact fractions, which never round or overflow. An outcome can be of any type that has `==`.
+The first rule whose comparisons all hold gives the outcome. For "or", give two rules the same outcome. Compare a `field`, a field's `spill` or `shortfall`, or a `constant` with any other by `below`, `at_most`, `equal_to`, `other_than`, `at_least` or `above`. Values are compared as exact fractions, which never round or overflow. An outcome can be of any type that has `==`.
 
 | Call | What it returns |
 |-|-|
@@ -57,19 +93,22 @@ The first rule whose comparisons all hold gives the outcome. For "or", give two 
 | `next_change(fields, now)` | The earliest later tick with a different outcome, and that outcome, or none if it never changes. |
 | `timeline(fields, from, through = last_tick)` | One span for each stretch of the same outcome. Both ends are included. |
 
-Each fails with `UnknownField` if any rule names a field that you didn't give, and with `NotStarted` if it names one that starts after the first tick asked about. If several fields are at fault, it fails for the first that the rules name, reading each from left to right.
+Each fails with `UnknownField` if any rule names a field that you didn't give, and with `NotStarted` if it names one that starts after the first tick asked about. That goes for a field's totals too. If several fields are at fault, it fails for the first that the rules name, reading each from left to right.
 
-The time taken depends on the rules, changes and crossings, and not on the number of ticks between them. Each call reads all the rules once. After that, a crossing costs about the logarithm of the number of comparisons, and a change to a field can cost that for each comparison that names it. In bench/main.stet, a timeline took 0.4 s for 3 rules and a million changes, 5 ms for 10,000 rules that take over in turn, and 0.8 s for 1,000 rules about one field that has 10,000 changes.
+The time taken depends on the rules, changes and crossings, and not on the number of ticks between them. Each call reads all the rules once. After that, a crossing costs about the logarithm of the number of comparisons, and a change to a field can cost that for each comparison that names it. In bench/main.stet, a timeline took 0.4 s for 3 rules and a million changes, 5 ms for 10,000 rules that take over in turn, and 0.8 s for 1,000 rules about one field that has 10,000 changes. Reaching a limit counts as a crossing, and once a quantity has had limits, its changes take a few times as much time and memory.
 
 ## What's proved
-- `field`, `constant`, `below` and the other five words build the comparison that they name, between fields and constants in any combination.
-- Direct evaluation gives the outcome of the first rule that holds, on the fields' exact values.
+- `field`, `spill`, `shortfall`, `constant`, `below` and the other five words build the comparison that they name, between fields, totals and constants in any combination.
+- Direct evaluation gives the outcome of the first rule that holds, on the fields' exact values and totals.
 - A timeline covers the ticks asked for, with no gap or overlap, and agrees with direct evaluation at every one. Neighboring spans have different outcomes.
 - The next change is the earliest tick with a different outcome. If there is none, the outcome stays the same through the largest Int.
 - A change, or a new span, only comes when a different rule or `otherwise` takes over, even if the outcome holds a NaN.
 - An equality holds at just the ticks at which its sides are exactly equal, so one that falls between two ticks never fires, and one that falls on a tick isn't missed. That goes for two fields too, whatever changes they've had.
-- A quantity follows the values and rates that it was given, and `value_at` rounds that down. A change leaves its past alone.
-- A change is refused exactly when it's dated before the latest one, or before the start. It then alters nothing, and `OutOfOrder` gives both ticks.
+- A quantity follows the values, rates, deliveries and limits that it was given, in the order given, and `value_at`, `spill_at` and `shortfall_at` round down. A change leaves its past alone.
+- At every tick, a quantity is within the limits then in force. Its movement only adds to a total when it ends the tick on that limit, with its rate pushing outward.
+- Nothing goes missing: between new values, a quantity changes by exactly what its rates and deliveries gave, less the spill, plus the shortfall.
+- Both totals start at 0 and never fall. A new value is cut to the nearer limit, and alters neither.
+- A change is refused with `OutOfOrder` exactly when it's dated before the latest one, or before the start. The only other refusal is `FloorAboveCeiling`, for just such limits. Each gives both numbers, and alters nothing.
 - A question is refused exactly when a rule names a field that has no value at its first tick. The refusal names the first such field, as `UnknownField` if it wasn't given, and otherwise as `NotStarted` with its start.
 - Both searches come to an end. No index, sum, division or lookup in the package's own code can fail.
 
@@ -81,14 +120,14 @@ The claims are beside the code, and the laws about several calls are in proved.s
 - They say nothing of how long a call takes. Speed is measured by bench/main.stet, and test/scale.stet only notices a large slowdown.
 
 ## What's tested
-Only tested are how the time grows, the failures' messages and the defaults of `rate`, `per` and `through`. No rule above depends on a check at run time.
+Only tested are how the time grows, the failures' messages and the defaults of `rate`, `per`, `floor`, `ceiling` and `through`. No rule above depends on a check at run time.
 
 | Where | What it checks |
 |-|-|
-| tests/model.tests | All three calls and `value_at`, against a model that steps a tick at a time. It has fields that start at different ticks or are missing, and changes that come out of order. |
+| tests/model.tests | All three calls and the readings, against a model that steps a tick at a time. It has limits, deliveries, totals, fields that start at different ticks or are missing, and changes that come out of order. |
 | tests/large.tests | The same calls with numbers of any size, against a model that finds crossings by bisection. |
-| tests/examples.tests, core/*.tests | Cases worked out by hand. |
-| test/scale.stet | The answers for up to 100,000 rules, 20,000 comparisons in one rule and a million changes, each within a limit on CPU time. |
-| test/import.sh | That a new project can add the package, release the example above and one whose outcomes are floats, and get their output. |
+| tests/examples.tests, tests/limits.tests, core/*.tests | Cases worked out by hand. |
+| test/scale.stet | The answers for up to 100,000 rules, 20,000 comparisons in one rule and a million changes or deliveries, each within a limit on CPU time. |
+| test/import.sh | That a new project can add the package, release the examples above and one whose outcomes are floats, and get their output. |
 
 `stet prove --thorough` checks the proofs, and `stet test --thorough --scripts` runs all of these.

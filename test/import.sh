@@ -1,5 +1,5 @@
 #!/bin/sh
-# Adds the package to a new project, as a user would, and releases and runs the README's example.
+# Adds the package to a new project, as a user would, and releases and runs the README's examples.
 # A user's release proves the package's guards again, with less help from its claims, so it can
 # fail even though this project's own proofs pass.
 set -eu
@@ -11,15 +11,26 @@ trap 'rm -rf "$user"' EXIT
 stet new "$user" tool empty
 cd "$user"
 stet add "$package" local/crossings
-awk '/^```/ { inside = ($0 == "```stet"); next } inside' "$package/README.md" > src/main.stet
 
-# A release only looks at the code that it builds, so this makes the calls that the example doesn't.
+readme_example() {
+  awk -v wanted="$1" '/^```/ { inside = ($0 == "```stet" && ++seen == wanted); next } inside' \
+    "$package/README.md"
+}
+
+readme_example 1 > src/main.stet
+mkdir src/tank
+readme_example 2 > src/tank/main.stet
+
+# A release only looks at the code that it builds, so this makes the calls that the examples don't.
 mkdir src/rest
 cat > src/rest/main.stet <<'END'
 import local/crossings { Fields, Quantity, Rule, Rules, constant, field }
 
+// A constant can't hold every type, so this limits how a quantity is stored.
+const full: Quantity = Quantity(at: 0, value: 100, rate: -3, per: 2)
+
 fn main() {
-  var level = Quantity(at: 0, value: 100, rate: -3, per: 2)
+  var level = copy full
   level.set_value(at: 10, value: 20)
   Console.print(level.value_at(11)?.decimal() else "none")
 
@@ -51,6 +62,7 @@ END
 stet release
 
 out/main > printed
+out/tank >> printed
 out/rest >> printed
 out/floats >> printed
 diff - printed <<'END'
@@ -58,6 +70,12 @@ low at 27
 0-26 fine
 27-39 low
 40-60 empty
+20 spilled, 50 unmet
+0-33 fine
+34-49 empty
+50-83 fine
+84-86 empty
+87-100 penalty
 18
 fine
 1.25
