@@ -1,7 +1,7 @@
 # Notes
 
 ## Open questions about the spec
-None.
+- **May `Term` gain cases?** Programs that use no limits or totals keep their calls and answers. But we added the cases `spill` and `shortfall`, so that a total can stand on either side of any comparison. A program that has its own `match` on a `Term`, with no `else`, has to add them.
 
 ## Rules that must always hold
 1. The timeline says, at every tick that I asked about, what evaluating the rules at that tick would say: the outcome of the first rule that holds.

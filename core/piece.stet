@@ -6,7 +6,7 @@
 
 import big { Integer }
 import ./limits { Limits }
-import ./line { Line, Period, Stretch, Tick, last_tick, scale }
+import ./line { Line, Period, Stretch, Tick, scale }
 import ./state { Measure, State }
 
 // There's no ledger until limits are first set, so a quantity that has none doesn't pay for them.
