@@ -1,7 +1,7 @@
 # Notes
 
 ## Open questions about the spec
-- **May `Term` gain cases?** Programs that use no limits or totals keep their calls and answers. But we added the cases `spill` and `shortfall`, so that a total can stand on either side of any comparison. A program that has its own `match` on a `Term`, with no `else`, has to add them.
+- **Should overriding limits that are refused still call off the plans?** The ticket drops the later changes first, and then makes the change, which fails if its floor is above its ceiling. But a refused change alters nothing (rule 10), so we drop nothing in that case.
 
 ## Rules that must always hold
 1. The timeline says, at every tick that I asked about, what evaluating the rules at that tick would say: the outcome of the first rule that holds.
@@ -13,7 +13,9 @@
 7. At every tick, a quantity is within the limits then in force.
 8. Nothing goes missing: between new values, a quantity changes by exactly what its rates and deliveries gave, less the spill, plus the shortfall, of that time.
 9. A spill and a shortfall start at 0, and never fall.
-10. A refused change alters nothing.
+10. A refused change alters nothing. If it's an overriding one, it drops nothing.
+11. A quantity that has taken an overriding change answers every question just as one that was never given the dropped changes.
+12. An overriding change leaves every tick before its own as it was.
 
 ## Other rules that a user would notice
 - At each tick, the movement since the tick before comes first, under the old rate and limits. That tick's changes then apply in the order given, each cut to the limits at once, and rules only see the result.
@@ -21,7 +23,10 @@
 - A quantity on a limit keeps its rate. It leaves as soon as that rate turns inward, with no debt to work off.
 - Reaching a limit isn't a change, so it never makes another one out of order.
 - Limits that are out of order are refused as that, even if their floor is also above their ceiling.
-- A quantity keeps every change, so any tick can be asked about, and its memory grows with them.
+- An overriding change drops all the changes dated after its tick, for good. It comes after those at its own tick, and becomes the latest change.
+- An overriding change is only out of order before the start. The failure's `latest` is then the start.
+- A quantity keeps every change that isn't dropped, so any tick can be asked about, and its memory grows with them.
+- A `Term` may gain new cases, so a program's own `match` on one may have to add them.
 - A rule with no comparisons always holds.
 - Fields that no rule names are ignored, even if they haven't started.
 - A timeline that ends before it begins is empty, though its fields are still checked.
