@@ -21,7 +21,8 @@ pub type Quantity { pub readonly per: Period, pieces: List<Piece> } where pieces
       and @state(tick).shortfall <= @state(tick + 1).shortfall
   }
 
-// A change was dated before one that the quantity already has.
+// A change was dated before one that the quantity already has. For an overriding change, `latest`
+// is the quantity's start.
 pub data OutOfOrder { at: Tick, latest: Tick }
 
 OutOfOrder is Shown {
@@ -57,63 +58,76 @@ pub fn Quantity.new(at: Tick, value: Int, rate: Int = 0, per: Period = 1) -> Qua
 // The first tick at which the quantity has a value.
 pub fn Quantity.start(self) -> Tick { @pieces[0].first }
 
-// The tick of the latest change, or the start if there is none. No change can be added before it.
+// The tick of the latest change, or the start if there is none. Only an overriding change can be
+// added before it, and that drops all the changes that are dated after its own tick.
 pub fn Quantity.latest_change(self) -> Tick { @pieces[@pieces.size - 1].first }
 
 // From `at` on, moves by `rate` in every `per` ticks, from the value that it has reached by then.
-pub fn Quantity.set_rate(edit self, at: Tick, rate: Int) fails OutOfOrder {
+// Here and in the other three changes, `overriding` first drops all the changes dated after `at`.
+pub fn Quantity.set_rate(edit self, at: Tick, rate: Int, overriding: Bool = false)
+    fails OutOfOrder {
   spec before = old self
+  spec earliest = if overriding { before.start() } else { before.latest_change() }
 
-  claim fails == (at < before.latest_change())
-  claim if fails OutOfOrder(late) { late.at == at and late.latest == before.latest_change() }
+  claim fails == (at < earliest)
+  claim if fails OutOfOrder(late) { late.at == at and late.latest == earliest }
   claim if succeeds { @continues(before, at) } else { identical(self, before) }
   claim if succeeds { @moves_from(at, before.state(at).with_rate(rate)) }
 
-  var piece = @next_piece(at)
+  var piece = @next_piece(at, overriding)
   piece.line = Line.through(at, piece.line.at(at), Integer.from_int(rate))
-  @pieces.push(piece)
+  @end_with(piece)
 }
 
 // Jumps to `value` at the tick `at`, or to the nearer limit, and carries on at the same rate. A new
 // value is a reading, so what's cut from it is neither spill nor shortfall.
-pub fn Quantity.set_value(edit self, at: Tick, value: Int) fails OutOfOrder {
+pub fn Quantity.set_value(edit self, at: Tick, value: Int, overriding: Bool = false)
+    fails OutOfOrder {
   spec before = old self
+  spec earliest = if overriding { before.start() } else { before.latest_change() }
 
-  claim fails == (at < before.latest_change())
-  claim if fails OutOfOrder(late) { late.at == at and late.latest == before.latest_change() }
+  claim fails == (at < earliest)
+  claim if fails OutOfOrder(late) { late.at == at and late.latest == earliest }
   claim if succeeds { @continues(before, at) } else { identical(self, before) }
   claim if succeeds { @moves_from(at, before.state(at).with_value(value)) }
 
-  var piece = @next_piece(at)
+  var piece = @next_piece(at, overriding)
   piece.set_value(value, @per)
-  @pieces.push(piece)
+  @end_with(piece)
 }
 
 // Adds `amount` to the exact value at the tick `at`, as far as the limits allow, and carries on at
 // the same rate. A negative amount is a withdrawal.
-pub fn Quantity.deliver(edit self, at: Tick, amount: Int) fails OutOfOrder {
+pub fn Quantity.deliver(edit self, at: Tick, amount: Int, overriding: Bool = false)
+    fails OutOfOrder {
   spec before = old self
+  spec earliest = if overriding { before.start() } else { before.latest_change() }
 
-  claim fails == (at < before.latest_change())
-  claim if fails OutOfOrder(late) { late.at == at and late.latest == before.latest_change() }
+  claim fails == (at < earliest)
+  claim if fails OutOfOrder(late) { late.at == at and late.latest == earliest }
   claim if succeeds { @continues(before, at) } else { identical(self, before) }
   claim if succeeds { @moves_from(at, before.state(at).with_delivery(amount)) }
 
-  var piece = @next_piece(at)
+  var piece = @next_piece(at, overriding)
   piece.line.raise(scale(amount, @per))
   piece.cut(@per)
-  @pieces.push(piece)
+  @end_with(piece)
 }
 
 // Replaces both limits from the tick `at` on, so one that's left out is removed. A value that's
 // outside them is cut to the nearer one.
-pub fn Quantity.set_limits(edit self, at: Tick, floor: Int? = none, ceiling: Int? = none)
-    fails OutOfOrder | FloorAboveCeiling {
+pub fn Quantity.set_limits(
+  edit self,
+  at: Tick,
+  floor: Int? = none,
+  ceiling: Int? = none,
+  overriding: Bool = false,
+) fails OutOfOrder | FloorAboveCeiling {
   spec before = old self
-  spec is_late = at < before.latest_change()
+  spec earliest = if overriding { before.start() } else { before.latest_change() }
   spec are_crossed = floor is some(low) and ceiling is some(high) and low > high
 
-  claim if is_late {
+  claim if at < earliest {
     fails OutOfOrder
   } else if are_crossed {
     fails FloorAboveCeiling
@@ -121,16 +135,16 @@ pub fn Quantity.set_limits(edit self, at: Tick, floor: Int? = none, ceiling: Int
     succeeds
   }
 
-  claim if fails OutOfOrder(late) { late.at == at and late.latest == before.latest_change() }
+  claim if fails OutOfOrder(late) { late.at == at and late.latest == earliest }
   claim if fails FloorAboveCeiling(given) { floor == given.floor and ceiling == given.ceiling }
   claim if succeeds { @continues(before, at) } else { identical(self, before) }
   claim if succeeds {
     @moves_from(at, before.state(at).with_limits(Limits { floor, ceiling }))
   }
 
-  var piece = @next_piece(at)
+  var piece = @next_piece(at, overriding)
   piece.set_limits(Limits(floor, ceiling), @per)
-  @pieces.push(piece)
+  @end_with(piece)
 }
 
 // This quantity has the same past as `before`, up to its latest change, which is at `at`.
@@ -147,14 +161,28 @@ pub spec fn Quantity.moves_from(self, at: Int, state: State) -> Bool {
 }
 
 // A piece for a change to alter, which starts where the old rate and limits lead by the tick `at`.
-fn Quantity.next_piece(self, at: Tick) -> Piece {
+fn Quantity.next_piece(self, at: Tick, overriding: Bool) -> Piece {
   claim if succeeds { result.first == at and result.opening(@per) == @state(at) }
 
-  if at < @latest_change() { fail OutOfOrder { at, latest: @latest_change() } }
+  earliest = if overriding { @start() } else { @latest_change() }
+  if at < earliest { fail OutOfOrder { at, latest: earliest } }
 
-  var piece = Piece { ..@pieces[@pieces.size - 1], first: at }
+  var piece = Piece { ..@pieces[@started_by(at) - 1], first: at }
   piece.cut(@per)
   piece
+}
+
+// Puts a piece in place of any that start after it. Those are only dropped here, once the change
+// can't be refused, so that a refusal leaves them alone.
+fn Quantity.end_with(edit self, take piece: Piece) {
+  @pieces.truncate(@started_by(piece.first))
+  @pieces.push(piece)
+}
+
+// The number of pieces that start at or before this tick. An ordinary change needs no search.
+fn Quantity.started_by(self, tick: Tick) -> Int {
+  if @latest_change() <= tick { return @pieces.size }
+  @pieces.partition_point(piece => piece.first <= tick)
 }
 
 // The value at a tick, rounded down, or none before the start. This is for showing to people, as

@@ -1,33 +1,10 @@
 // Cases worked out by hand, for quantities that have limits.
 
 import crossings {
-  Change, Comparison, Fields, FloorAboveCeiling, NotStarted, OutOfOrder, Quantity, Rule, Rules,
-  UnknownField, constant, field, last_tick, shortfall, spill,
+  Change, Fields, FloorAboveCeiling, NotStarted, OutOfOrder, Quantity, Rule, Rules, UnknownField,
+  constant, field, last_tick, shortfall, spill,
 }
-
-fn rules_of(ordered: [(Comparison, Text)], otherwise: Text = "no") -> Rules<Text> {
-  Rules { ordered: ordered.map(rule => Rule { when: [rule.0], outcome: rule.1 }), otherwise }
-}
-
-fn tank(level: Quantity) -> Fields { Map.of_pairs([("level", level)]) }
-
-fn timeline(rules: Rules<Text>, fields: Fields, through: Int) -> Text {
-  rules.timeline(fields, from: 0, through: through)
-    .map(span => "{span.outcome} {span.first}-{span.last}")
-    .join(", ")
-}
-
-fn values(quantity: Quantity, ticks: [Int]) -> Text {
-  ticks.map(tick => quantity.value_at(tick)?.decimal() else "none").join(" ")
-}
-
-fn spills(quantity: Quantity, ticks: [Int]) -> Text {
-  ticks.map(tick => quantity.spill_at(tick)?.decimal() else "none").join(" ")
-}
-
-fn shortfalls(quantity: Quantity, ticks: [Int]) -> Text {
-  ticks.map(tick => quantity.shortfall_at(tick)?.decimal() else "none").join(" ")
-}
+import ./helpers { rules_of, shortfalls, spills, tank, timeline, values }
 
 test "a tank that ran dry has no debt to work off" {
   var level = Quantity(at: 0, value: 100, rate: -3)
