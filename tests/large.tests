@@ -198,14 +198,16 @@ fn World.timeline(self, from: Int) -> List<Span<Color>> {
   spans
 }
 
-fn Plan.real(self) -> Quantity {
+fn Plan.real(self) -> Quantity { @given(@in_order(), overriding: false) }
+
+fn Plan.given(self, events: [(Int, Event)], overriding: Bool) -> Quantity {
   var quantity = Quantity(at: @start(), value: @value, rate: @rate, per: @per)
-  for (at, event) in @in_order() {
+  for (at, event) in events {
     match event {
-      :rate(rate) => quantity.set_rate(at, rate)
-      :value(value) => quantity.set_value(at, value)
-      :delivery(amount) => quantity.deliver(at, amount)
-      :limits(bounds) => quantity.set_limits(at, bounds.floor, bounds.ceiling)
+      :rate(rate) => quantity.set_rate(at, rate, overriding)
+      :value(value) => quantity.set_value(at, value, overriding)
+      :delivery(amount) => quantity.deliver(at, amount, overriding)
+      :limits(bounds) => quantity.set_limits(at, bounds.floor, bounds.ceiling, overriding)
     }
   }
 
@@ -233,10 +235,14 @@ fn PlainRule.real(self) -> Rule<Color> {
 
 // Compares from `tick` on, or from when both fields have started. Returns the timeline.
 fn compare_with_bisection(world: World, tick: Int) -> List<Span<Color>> {
+  compare_answers(world, world.plans.map(plan => plan.real()), tick)
+}
+
+fn compare_answers(world: World, quantities: [Quantity], tick: Int) -> List<Span<Color>> {
   from = max(tick, max(world.plans[0].start(), world.plans[1].start()))
   rules = Rules<Color> { ordered: world.rules.map(rule => rule.real()), otherwise: :green }
-  level = world.plans[0].real()
-  fields: Fields = Map.of_pairs([("0", level), ("1", world.plans[1].real())])
+  level = quantities[0]
+  fields: Fields = Map.of_pairs([("0", level), ("1", quantities[1])])
   spans = world.timeline(from)
   expect rules.timeline(fields, from) == spans
 
@@ -257,6 +263,22 @@ fn compare_with_bisection(world: World, tick: Int) -> List<Span<Color>> {
 
 test "with any numbers, every answer agrees with bisection" (world: World, tick: Int) {
   _ = compare_with_bisection(world, tick)
+}
+
+// What's left if each event overrides: those that no event further down the list is dated before.
+fn Plan.overridden(self) -> Plan {
+  var events = List<(Int, Event)>()
+  for index, dated in @events {
+    if @events[index..].all(later => later.0 >= dated.0) { events.push(dated) }
+  }
+
+  Plan { ..self, at: @start(), events }
+}
+
+test "with any numbers, overriding changes agree with bisection" (world: World, tick: Int) {
+  kept = World { ..world, plans: [world.plans[0].overridden(), world.plans[1].overridden()] }
+  quantities = world.plans.map(plan => plan.given(plan.events, overriding: true))
+  _ = compare_answers(kept, quantities, tick)
 }
 
 // Each number of bits is as likely as any other.

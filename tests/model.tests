@@ -130,12 +130,12 @@ fn stepped_timeline(rules: [PlainRule], plans: [Plan], from: Int) -> List<Span<C
 
 fn Plan.real_start(self) -> Quantity { Quantity(at: @start, value: @value, rate: @rate, per: @per) }
 
-fn apply(edit quantity: Quantity, at: Int, event: Event) {
+fn apply(edit quantity: Quantity, at: Int, event: Event, overriding: Bool = false) {
   match event {
-    :rate(rate) => quantity.set_rate(at, rate)
-    :value(value) => quantity.set_value(at, value)
-    :delivery(amount) => quantity.deliver(at, amount)
-    :limits(bounds) => quantity.set_limits(at, bounds.floor, bounds.ceiling)
+    :rate(rate) => quantity.set_rate(at, rate, overriding)
+    :value(value) => quantity.set_value(at, value, overriding)
+    :delivery(amount) => quantity.deliver(at, amount, overriding)
+    :limits(bounds) => quantity.set_limits(at, bounds.floor, bounds.ceiling, overriding)
   }
 }
 
@@ -186,8 +186,11 @@ fn real_rules(plain: [PlainRule]) -> Rules<Color> {
 
 // Returns the number of spans.
 fn compare_with_stepping(plain: [PlainRule], plans: [Plan], from: Int) -> Int {
+  compare_answers(plain, plans, real_fields(plans), from)
+}
+
+fn compare_answers(plain: [PlainRule], plans: [Plan], fields: Fields, from: Int) -> Int {
   rules = real_rules(plain)
-  fields = real_fields(plans)
   spans = stepped_timeline(plain, plans, from)
   expect rules.timeline(fields, from, end) == spans
 
@@ -254,29 +257,57 @@ test "fields that start late or are missing agree with stepping" (
   _ = compare_from_before_the_start(rules, plans.first_items(each(0..=2)))
 }
 
-test "changes in any order are refused, or agree with stepping" (plan: Plan) {
-  var quantity = plan.real_start(), accepted = Plan { ..plan, events: [] }, latest = plan.start
-  for (at, event) in plan.events {
-    if at < latest {
-      expect apply(edit quantity, at, event) fails OutOfOrder(late)
-        and late == OutOfOrder { at, latest }
-    } else if event.refusal() is some(crossed) {
-      expect apply(edit quantity, at, event) fails FloorAboveCeiling(given) and given == crossed
-    } else {
-      apply(edit quantity, at, event)
-      accepted.events.push((at, event))
-      latest = at
-    }
-  }
+data Request { at: Small, event: Event, overriding: Bool }
 
-  expect quantity.start() == plan.start and quantity.latest_change() == latest
+// Gives a change to the model and to the quantity, which have to refuse it alike.
+fn Plan.offer(edit self, edit quantity: Quantity, request: Request) {
+  Request { at, event, overriding } = request
+  latest = if overriding { @start } else { @latest() }
+  if at < latest {
+    expect apply(edit quantity, at, event, overriding) fails OutOfOrder(late)
+      and late == OutOfOrder { at, latest }
+  } else if event.refusal() is some(crossed) {
+    expect apply(edit quantity, at, event, overriding) fails FloorAboveCeiling(given)
+      and given == crossed
+  } else {
+    apply(edit quantity, at, event, overriding)
+    if overriding { @events.retain(dated => dated.0 <= at) }
+    @events.push((at, event))
+  }
+}
+
+fn Plan.latest(self) -> Int { @events.last()?.0 else @start }
+
+fn compare_readings(plan: Plan, quantity: Quantity) {
+  expect quantity.start() == plan.start and quantity.latest_change() == plan.latest()
   expect quantity.value_at(plan.start - 1) is none
   expect quantity.spill_at(plan.start - 1) is none and quantity.shortfall_at(plan.start - 1) is none
   for tick in plan.start..=end {
-    tank = accepted.tank_at(tick)
+    tank = plan.tank_at(tick)
     expect quantity.value_at(tick)?.to_int() == tank.sixths.floor_div(6)
     expect quantity.spill_at(tick)?.to_int() == tank.spill.floor_div(6)
     expect quantity.shortfall_at(tick)?.to_int() == tank.shortfall.floor_div(6)
+  }
+}
+
+test "changes in any order are refused, or agree with stepping" (plan: Plan) {
+  var quantity = plan.real_start(), accepted = Plan { ..plan, events: [] }
+  for (at, event) in plan.events {
+    accepted.offer(edit quantity, Request { at, event, overriding: false })
+  }
+
+  compare_readings(accepted, quantity)
+}
+
+// The readings are compared after each change, since the next one may drop what went wrong.
+test "overriding changes among ordinary ones are refused, or agree with stepping" (
+  plan: Plan,
+  requests: List<Request>,
+) {
+  var quantity = plan.real_start(), kept = Plan { ..plan, events: [] }
+  for request in requests {
+    kept.offer(edit quantity, request)
+    compare_readings(kept, quantity)
   }
 }
 
@@ -335,6 +366,33 @@ test "busy timelines agree with stepping" {
   }
 
   expect busy >= 100
+}
+
+test "busy timelines after overriding changes agree with stepping" {
+  var rng = random.new(5), busy = 0, large_drops = 0
+  for _ in 0..2000 {
+    rules = List.filled_by(5, _ => random_rule(edit rng))
+    var plans = List<Plan>(), fields = Fields()
+    for which in 0..2 {
+      var plan = Plan { ..random_plan(edit rng, earliest), events: [] }
+      var quantity = plan.real_start()
+      for _ in 0..12 {
+        had = plan.events.size
+        at = random_small(edit rng)
+        event = random_event(edit rng)
+        plan.offer(edit quantity, Request { at, event, overriding: rng.below(3) == 0 })
+        if had + 1 - plan.events.size >= 3 { large_drops += 1 }
+      }
+
+      compare_readings(plan, quantity)
+      plans.push(plan)
+      fields["{which}"] = quantity
+    }
+
+    if compare_answers(rules, plans, fields, earliest) >= 4 { busy += 1 }
+  }
+
+  expect busy >= 100 and large_drops >= 100
 }
 
 fn random_side(edit rng: Rng) -> Side {
