@@ -87,6 +87,41 @@ fn check_many_deliveries(count: Size) {
   }
 }
 
+// A stock gets 1 at each tick, and then the last tenth of those are called off, one at a time.
+fn check_many_overrides(count: Size) {
+  kept = count - count / 10
+  var stock = Quantity(at: 0, value: 0)
+  for tick in 1..=count { stock.deliver(at: tick, amount: 1) }
+  for tick in reverse kept..count { stock.deliver(at: tick, amount: 0, overriding: true) }
+  if stock.value_at(count)?.to_int() != kept {
+    fail Wrong { what: "the value after many overriding changes" }
+  }
+}
+
+// A plan is made and called off `count` times, by each kind of change in turn. Those all stay, at
+// one tick, until a last one drops them together.
+fn check_overrides_at_one_tick(count: Size) {
+  var level = Quantity(at: 0, value: 0)
+  for round in 0..count {
+    level.deliver(at: 2, amount: 100)
+    match round % 4 {
+      0 => level.set_limits(at: 1, ceiling: 7, overriding: true)
+      1 => level.set_rate(at: 1, rate: -1, overriding: true)
+      2 => level.set_value(at: 1, value: 5, overriding: true)
+      else => level.deliver(at: 1, amount: 3, overriding: true)
+    }
+  }
+
+  if level.spill_at(2)?.to_int() != count / 4 {
+    fail Wrong { what: "the spill of many overriding changes at one tick" }
+  }
+
+  level.deliver(at: 0, amount: 9, overriding: true)
+  if level.value_at(2)?.to_int() != 9 or level.spill_at(2)?.to_int() != 0 {
+    fail Wrong { what: "an overriding change that drops many" }
+  }
+}
+
 // One rule says that no tank is empty. Each is refilled three times, and the first runs out first.
 fn check_many_tanks(count: Size) {
   full = 1_000_000
@@ -141,6 +176,8 @@ fn main() {
   tasks.isolated(limits: cpu(15s), () => check_many_rules(10_000))
   tasks.isolated(limits: cpu(60s), () => check_many_changes(1_000_000))
   tasks.isolated(limits: cpu(150s), () => check_many_deliveries(1_000_000))
+  tasks.isolated(limits: cpu(10s), () => check_many_overrides(1_000_000))
+  tasks.isolated(limits: cpu(60s), () => check_overrides_at_one_tick(1_000_000))
   for (rule_count, width) in [(100_000, 1), (4, 5_000), (1, 20_000)] {
     tasks.isolated(limits: cpu(15s), () => check_idle_crossings(rule_count, width))
   }
