@@ -8,9 +8,7 @@ import ./state { Measure, State }
 
 // A piece lasts until the next one starts.
 pub type Quantity { pub readonly per: Period, pieces: List<Piece> } where pieces.size > 0
-  claim every later in 0..@pieces.size {
-    every earlier in 0..later { @pieces[earlier].first <= @pieces[later].first }
-  }
+  claim are_in_order(@pieces)
 
   // Neither total is ever negative, or falls.
   claim every tick in @start()..=last_tick {
@@ -34,6 +32,12 @@ pub spec fn Quantity.state(self, tick: Int) -> State { state_of(@pieces, @per, t
 
 // The exact value at a tick is this number divided by `per`.
 pub spec fn Quantity.scaled(self, tick: Int) -> Int { @state(tick).value }
+
+spec fn are_in_order(pieces: [Piece]) -> Bool {
+  every later in 0..pieces.size {
+    every earlier in 0..later { pieces[earlier].first <= pieces[later].first }
+  }
+}
 
 spec fn state_of(pieces: [Piece], per: Period, tick: Int) -> State {
   last = pieces.last() else return State { per, value: 0, rate: 0 }
@@ -76,7 +80,7 @@ pub fn Quantity.set_rate(edit self, at: Tick, rate: Int, overriding: Bool = fals
 
   var piece = @next_piece(at, overriding)
   piece.line = Line.through(at, piece.line.at(at), Integer.from_int(rate))
-  @end_with(piece)
+  end_with(edit @pieces, piece)
 }
 
 // Jumps to `value` at the tick `at`, or to the nearer limit, and carries on at the same rate. A new
@@ -93,7 +97,7 @@ pub fn Quantity.set_value(edit self, at: Tick, value: Int, overriding: Bool = fa
 
   var piece = @next_piece(at, overriding)
   piece.set_value(value, @per)
-  @end_with(piece)
+  end_with(edit @pieces, piece)
 }
 
 // Adds `amount` to the exact value at the tick `at`, as far as the limits allow, and carries on at
@@ -111,7 +115,8 @@ pub fn Quantity.deliver(edit self, at: Tick, amount: Int, overriding: Bool = fal
   var piece = @next_piece(at, overriding)
   piece.line.raise(scale(amount, @per))
   piece.cut(@per)
-  @end_with(piece)
+  prove piece.first == at and piece.opening(@per) == before.state(at).with_delivery(amount)
+  end_with(edit @pieces, piece)
 }
 
 // Replaces both limits from the tick `at` on, so one that's left out is removed. A value that's
@@ -144,7 +149,7 @@ pub fn Quantity.set_limits(
 
   var piece = @next_piece(at, overriding)
   piece.set_limits(Limits(floor, ceiling), @per)
-  @end_with(piece)
+  end_with(edit @pieces, piece)
 }
 
 // This quantity has the same past as `before`, up to its latest change, which is at `at`.
@@ -167,22 +172,37 @@ fn Quantity.next_piece(self, at: Tick, overriding: Bool) -> Piece {
   earliest = if overriding { @start() } else { @latest_change() }
   if at < earliest { fail OutOfOrder { at, latest: earliest } }
 
-  var piece = Piece { ..@pieces[@started_by(at) - 1], first: at }
+  var piece = Piece { ..@pieces[started_by(@pieces, at) - 1], first: at }
   piece.cut(@per)
   piece
 }
 
 // Puts a piece in place of any that start after it. Those are only dropped here, once the change
 // can't be refused, so that a refusal leaves them alone.
-fn Quantity.end_with(edit self, take piece: Piece) {
-  @pieces.truncate(@started_by(piece.first))
-  @pieces.push(piece)
+fn end_with(edit pieces: List<Piece>, take piece: Piece) {
+  spec before = old pieces
+  spec added = old piece
+
+  proved require are_in_order(pieces)
+  claim pieces.size > 0
+  claim identical(pieces, before[..started_by(before, added.first)] + [added])
+  claim every per: Period, tick: Int {
+    state_of(pieces, per, tick)
+      == if tick < added.first { state_of(before, per, tick) } else { added.state(per, tick) }
+  }
+
+  pieces.truncate(started_by(pieces, piece.first))
+  pieces.push(piece)
 }
 
 // The number of pieces that start at or before this tick. An ordinary change needs no search.
-fn Quantity.started_by(self, tick: Tick) -> Int {
-  if @latest_change() <= tick { return @pieces.size }
-  @pieces.partition_point(piece => piece.first <= tick)
+fn started_by(pieces: [Piece], tick: Tick) -> Int {
+  proved require are_in_order(pieces)
+  claim 0 <= result <= pieces.size
+  claim every index in 0..pieces.size { (pieces[index].first <= tick) == (index < result) }
+
+  if pieces.last() is some(latest) and latest.first <= tick { return pieces.size }
+  pieces.partition_point(piece => piece.first <= tick)
 }
 
 // The value at a tick, rounded down, or none before the start. This is for showing to people, as
