@@ -273,7 +273,7 @@ pub proof fn only_a_limit_holds_a_quantity_back(level: Quantity, tick: Tick) {
     and (now.rate < 0 or next.shortfall == now.shortfall)
 }
 
-pub fn a_new_value_is_only_a_reading(edit level: Quantity, at: Tick, value: Int) {
+pub fn a_new_value_is_only_a_reading(edit level: Quantity, at: Tick, value: Int, overriding: Bool) {
   spec before = (old level).state(at)
   spec allowed =
     min(max(value, before.limits.floor else value), before.limits.ceiling else Int.max_value())
@@ -282,7 +282,7 @@ pub fn a_new_value_is_only_a_reading(edit level: Quantity, at: Tick, value: Int)
     level.state(at) == State { ..before, value: allowed * level.per }
   }
 
-  level.set_value(at, value)
+  level.set_value(at, value, overriding)
 }
 
 // Whatever a quantity's past, it's then changed by just what its rates and deliveries give, less
@@ -334,6 +334,86 @@ spec fn given(before: Quantity, steps: [Step], tick: Int) -> Int {
 spec fn rate_after(before: Quantity, steps: [Step]) -> Int {
   step = steps.last() else return before.state(last_tick).rate
   if step.action is :rate(rate) { rate } else { rate_after(before, steps[..steps.size - 1]) }
+}
+
+// Any of the four changes, ordinary or overriding.
+pub data Request { at: Tick, kind: Kind, overriding: Bool }
+pub type Kind = rate(Int) | value(Int) | delivery(Int) | limits(Int?, Int?)
+
+// Returns false if the change is refused.
+fn offer(edit level: Quantity, request: Request) -> Bool {
+  Request { at, kind, overriding } = request
+  {
+    match kind {
+      :rate(rate) => level.set_rate(at, rate, overriding)
+      :value(value) => level.set_value(at, value, overriding)
+      :delivery(amount) => level.deliver(at, amount, overriding)
+      :limits(floor, ceiling) => level.set_limits(at, floor, ceiling, overriding)
+    }
+  } catch _ {
+    return false
+  }
+
+  true
+}
+
+// Whether it's overriding or not, and whether it's refused or not.
+pub fn a_change_leaves_earlier_ticks_alone(edit level: Quantity, request: Request) {
+  claim have_one_past(level, old level, request.at - 1)
+
+  _ = offer(edit level, request)
+}
+
+// One copy of a quantity is given plans for after `at`, and then an overriding change. The other
+// is never given the plans, and takes the same change as an ordinary one.
+pub fn dropped_changes_leave_no_trace(
+  level: Quantity,
+  plans: [Request],
+  at: Tick,
+  kind: Kind,
+) -> ProofOnly<Bool> {
+  require level.latest_change() <= at, plans.all(plan => plan.at > at)
+  claim result
+
+  var planned = copy level, unplanned = copy level
+  for plan in plans {
+    invariant have_one_past(planned, level, at)
+
+    a_change_leaves_earlier_ticks_alone(edit planned, plan)
+  }
+
+  is_overridden = offer(edit planned, Request { at, kind, overriding: true })
+  is_changed = offer(edit unplanned, Request { at, kind, overriding: false })
+  proof_only(is_overridden == is_changed and (not is_changed or are_alike(planned, unplanned)))
+}
+
+spec fn have_one_past(a: Quantity, b: Quantity, through: Int) -> Bool {
+  a.per == b.per
+    and a.start() == b.start()
+    and every tick in a.start()..=through { a.state(tick) == b.state(tick) }
+}
+
+// This is all that the package's claims go by. The next two laws spell that out for its answers.
+spec fn are_alike(a: Quantity, b: Quantity) -> Bool {
+  have_one_past(a, b, last_tick) and a.latest_change() == b.latest_change()
+}
+
+pub proof fn alike_quantities_read_alike(a: Quantity, b: Quantity, tick: Tick) {
+  require are_alike(a, b)
+
+  claim a.value_at(tick)?.value() == b.value_at(tick)?.value()
+  claim a.spill_at(tick)?.value() == b.spill_at(tick)?.value()
+  claim a.shortfall_at(tick)?.value() == b.shortfall_at(tick)?.value()
+}
+
+pub proof fn alike_fields_give_one_outcome(rules: Rules<Text>, a: Fields, b: Fields, tick: Tick) {
+  require every name: Text {
+    a.has(name) == b.has(name)
+      and if a.get(name) is some(ours) and b.get(name) is some(theirs) { are_alike(ours, theirs) }
+  }
+
+  claim rules.has_values(a, tick) == rules.has_values(b, tick)
+  claim if rules.has_values(a, tick) { rules.outcome_at(a, tick) == rules.outcome_at(b, tick) }
 }
 
 // A user's release proves the package's claims again for their type of outcome, and is refused if
