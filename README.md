@@ -49,7 +49,7 @@ demo/main.stet also compares two fields, and sleeps from one change to the next 
 | `value_at(tick)` | Returns the value for display, rounded down to a `big.Integer`, or none before the start. |
 | `spill_at(tick)`, `shortfall_at(tick)` | Return all that a ceiling has cut off so far, and all that a floor has made up, in the same way. |
 
-Add changes in order of time, or they fail with `OutOfOrder`. A quantity doesn't stop at zero unless you give it that floor. `per` has to be at least 1, or your call panics, so check one that comes from outside with `Period.of`.
+Add changes in order of time, or they fail with `OutOfOrder`, unless you mark them as [overriding](#overriding-a-plan). A quantity doesn't stop at zero unless you give it that floor. `per` has to be at least 1, or your call panics, so check one that comes from outside with `Period.of`.
 
 ### A tank with limits
 ```stet
@@ -84,6 +84,36 @@ fn main() {
 
 A quantity starts with no limits. Once it reaches one, it stays exactly on it while its rate pushes outward. A delivery, a new value or new limits that would leave it outside cut it to the nearer limit. Each cut adds to the spill or the shortfall, except that of a new value, which is only a reading.
 
+### Overriding a plan
+```stet
+import local/crossings { Fields, Quantity, Rule, Rules, constant, field }
+
+fn main() {
+  var level = Quantity(at: 0, value: 6_000, rate: -70, per: 60)
+  level.set_limits(at: 0, floor: 0, ceiling: 8_000)
+  level.deliver(at: 4_320, amount: 5_000)
+
+  // The gauge is read before that delivery is due, which calls it off.
+  level.set_value(at: 1_440, value: 3_900, overriding: true)
+
+  rules = Rules<Text> {
+    ordered: [Rule { when: [field("level").below(constant(1_500))], outcome: "reorder" }],
+    otherwise: "fine",
+  }
+
+  var fields = Fields()
+  fields["level"] = level
+
+  if rules.next_change(fields, now: 1_440) is some(change) {
+    Console.print("{change.outcome} at {change.at}")  // reorder at 3498
+  }
+}
+```
+
+`set_rate`, `set_value`, `deliver` and `set_limits` all take `overriding: true`. That drops every change that's dated after `at`, of whatever kind, and then makes this one as usual, after any others at its own tick. What's dropped leaves no trace, so plan it again if you still want it. An overriding delivery of 0 just calls the plans off.
+
+An overriding change only fails with `OutOfOrder` if it's before the start, and `latest` is then the start. One that's refused, for that or with `FloorAboveCeiling`, drops nothing. Its time grows with what it drops, but only with the logarithm of what it keeps.
+
 ## Rules
 The first rule whose comparisons all hold gives the outcome. For "or", give two rules the same outcome. Compare a `field`, a field's `spill` or `shortfall`, or a `constant` with any other by `below`, `at_most`, `equal_to`, `other_than`, `at_least` or `above`. Values are compared as exact fractions, which never round or overflow. An outcome can be of any type that has `==`.
 
@@ -104,11 +134,12 @@ The time taken depends on the rules, changes and crossings, and not on the numbe
 - The next change is the earliest tick with a different outcome. If there is none, the outcome stays the same through the largest Int.
 - A change, or a new span, only comes when a different rule or `otherwise` takes over, even if the outcome holds a NaN.
 - An equality holds at just the ticks at which its sides are exactly equal, so one that falls between two ticks never fires, and one that falls on a tick isn't missed. That goes for two fields too, whatever changes they've had.
-- A quantity follows the values, rates, deliveries and limits that it was given, in the order given, and `value_at`, `spill_at` and `shortfall_at` round down. A change leaves its past alone.
+- A quantity follows the values, rates, deliveries and limits that it was given and hasn't dropped, in the order given, and `value_at`, `spill_at` and `shortfall_at` round down. A change, overriding or not, leaves every tick before its own as it was.
+- After an overriding change, a quantity has the same start and latest change, and at every tick the same value, rate, limits and totals, as one that was never given the dropped changes and took that change as an ordinary one. So it gives the same readings, and rules give the same outcomes.
 - At every tick, a quantity is within the limits then in force. Its movement only adds to a total when it ends the tick on that limit, with its rate pushing outward.
 - Nothing goes missing: between new values, a quantity changes by exactly what its rates and deliveries gave, less the spill, plus the shortfall.
 - Both totals start at 0 and never fall. A new value is cut to the nearer limit, and alters neither.
-- A change is refused with `OutOfOrder` exactly when it's dated before the latest one, or before the start. The only other refusal is `FloorAboveCeiling`, for just such limits. Each gives both numbers, and alters nothing.
+- An ordinary change is refused with `OutOfOrder` exactly when it's dated before the latest one, or before the start, and an overriding one exactly when it's before the start. The only other refusal is `FloorAboveCeiling`, for just such limits. Each gives both numbers, and alters and drops nothing.
 - A question is refused exactly when a rule names a field that has no value at its first tick. The refusal names the first such field, as `UnknownField` if it wasn't given, and otherwise as `NotStarted` with its start.
 - Both searches come to an end. No index, sum, division or lookup in the package's own code can fail.
 
@@ -120,14 +151,14 @@ The claims are beside the code, and the laws about several calls are in proved.s
 - They say nothing of how long a call takes. Speed is measured by bench/main.stet, and test/scale.stet only notices a large slowdown.
 
 ## What's tested
-Only tested are how the time grows, the failures' messages and the defaults of `rate`, `per`, `floor`, `ceiling` and `through`. No rule above depends on a check at run time.
+Only tested are how the time grows, the failures' messages and the defaults of `rate`, `per`, `floor`, `ceiling`, `overriding` and `through`. No rule above depends on a check at run time.
 
 | Where | What it checks |
 |-|-|
-| tests/model.tests | All three calls and the readings, against a model that steps a tick at a time. It has limits, deliveries, totals, fields that start at different ticks or are missing, and changes that come out of order. |
+| tests/model.tests | All three calls and the readings, against a model that steps a tick at a time. It has limits, deliveries, totals, fields that start at different ticks or are missing, and changes that come out of order or override others. |
 | tests/large.tests | The same calls with numbers of any size, against a model that finds crossings by bisection. |
-| tests/examples.tests, tests/limits.tests, core/*.tests | Cases worked out by hand. |
-| test/scale.stet | The answers for up to 100,000 rules, 20,000 comparisons in one rule and a million changes or deliveries, each within a limit on CPU time. |
+| tests/examples.tests, tests/limits.tests, tests/overriding.tests, core/*.tests | Cases worked out by hand. |
+| test/scale.stet | The answers for up to 100,000 rules, 20,000 comparisons in one rule and a million changes, deliveries or overriding changes, each within a limit on CPU time. |
 | test/import.sh | That a new project can add the package, release the examples above and one whose outcomes are floats, and get their output. |
 
 `stet prove --thorough` checks the proofs, and `stet test --thorough --scripts` runs all of these.

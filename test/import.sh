@@ -20,6 +20,8 @@ readme_example() {
 readme_example 1 > src/main.stet
 mkdir src/tank
 readme_example 2 > src/tank/main.stet
+mkdir src/gauge
+readme_example 3 > src/gauge/main.stet
 
 # A release only looks at the code that it builds, so this makes the calls that the examples don't.
 mkdir src/rest
@@ -63,6 +65,7 @@ stet release
 
 out/main > printed
 out/tank >> printed
+out/gauge >> printed
 out/rest >> printed
 out/floats >> printed
 diff - printed <<'END'
@@ -76,6 +79,7 @@ low at 27
 50-83 fine
 84-86 empty
 87-100 penalty
+reorder at 3498
 18
 fine
 1.25
