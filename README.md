@@ -128,26 +128,27 @@ Each fails with `UnknownField` if any rule names a field that you didn't give, a
 The time taken depends on the rules, changes and crossings, and not on the number of ticks between them. Each call reads all the rules once. After that, a crossing costs about the logarithm of the number of comparisons, and a change to a field can cost that for each comparison that names it. In bench/main.stet, a timeline took 0.4 s for 3 rules and a million changes, 5 ms for 10,000 rules that take over in turn, and 0.8 s for 1,000 rules about one field that has 10,000 changes. Reaching a limit counts as a crossing, and once a quantity has had limits, its changes take a few times as much time and memory.
 
 ## What's proved
-- `field`, `spill`, `shortfall`, `constant`, `below` and the other five words build the comparison that they name, between fields, totals and constants in any combination.
+- Each of the six comparisons, from `below` to `above`, means what it says, between any two fields, constants or totals. A field's totals are its spill and its shortfall.
 - Direct evaluation gives the outcome of the first rule that holds, on the fields' exact values and totals.
 - A timeline covers the ticks asked for, with no gap or overlap, and agrees with direct evaluation at every one. Neighboring spans have different outcomes.
 - The next change is the earliest tick with a different outcome. If there is none, the outcome stays the same through the largest Int.
-- A change, or a new span, only comes when a different rule or `otherwise` takes over, even if the outcome holds a NaN.
+- A new outcome is only reported when a different rule or `otherwise` takes over, even if the outcome holds a NaN.
 - An equality holds at just the ticks at which its sides are exactly equal, so one that falls between two ticks never fires, and one that falls on a tick isn't missed. That goes for two fields too, whatever changes they've had.
 - A quantity follows the values, rates, deliveries and limits that it was given and hasn't dropped, in the order given, and `value_at`, `spill_at` and `shortfall_at` round down. A change, overriding or not, leaves every tick before its own as it was.
-- After an overriding change, a quantity has the same start and latest change, and at every tick the same value, rate, limits and totals, as one that was never given the dropped changes and took that change as an ordinary one. So it gives the same readings, and rules give the same outcomes.
+- Dropped changes leave no trace. After an overriding change, a quantity's readings, its latest change and the rules' outcomes are just what they'd be if it had never been given them.
 - At every tick, a quantity is within the limits then in force. Its movement only adds to a total when it ends the tick on that limit, with its rate pushing outward.
 - Nothing goes missing: between new values, a quantity changes by exactly what its rates and deliveries gave, less the spill, plus the shortfall.
 - Both totals start at 0 and never fall. A new value is cut to the nearer limit, and alters neither.
-- An ordinary change is refused with `OutOfOrder` exactly when it's dated before the latest one, or before the start, and an overriding one exactly when it's before the start. The only other refusal is `FloorAboveCeiling`, for just such limits. Each gives both numbers, and alters and drops nothing.
+- An ordinary change is refused with `OutOfOrder` exactly when it's dated before the latest one, or before the start, and an overriding one exactly when it's before the start. Limits that are in order are refused with `FloorAboveCeiling` exactly when their floor is above their ceiling. No other change is refused. A refusal gives the two ticks or limits at fault, and alters and drops nothing.
 - A question is refused exactly when a rule names a field that has no value at its first tick. The refusal names the first such field, as `UnknownField` if it wasn't given, and otherwise as `NotStarted` with its start.
-- Both searches come to an end. No index, sum, division or lookup in the package's own code can fail.
+- `next_change` and `timeline` never loop forever. No index, sum, division or lookup in the package's own code can fail.
 
 The claims are beside the code, and the laws about several calls are in proved.stet.
 
 ### Where the proofs stop
-- Each call is proved here for a few types of outcome, including one that holds a float and whose `==` obeys none of the usual laws. Your own release proves what it needs again, for your type.
-- They rely on the claims of Stet's `big` and std, and are about calls that return. They don't rule out running out of memory, or a panic inside those libraries.
+- Each call is proved here for a few types of outcome, including one that holds a float and whose `==` obeys none of the usual laws. Your own release doesn't prove the rules above again for your type, unless a claim of yours relies on them.
+- The proofs rely on the claims of Stet's `big` and std, and are about calls that return. They don't rule out running out of memory, or a panic inside those libraries.
+- Your release still counts a few of the package's lookups as able to panic. So it refuses calls to `outcome_at`, `next_change` and `timeline` under `must not panic`, but accepts them under `must only panic explicitly`.
 - They say nothing of how long a call takes. Speed is measured by bench/main.stet, and test/scale.stet only notices a large slowdown.
 
 ## What's tested
