@@ -1,7 +1,7 @@
 # Notes
 
 ## Open questions about the spec
-- **Should overriding limits that are refused still call off the plans?** The ticket drops the later changes first, and then makes the change, which fails if its floor is above its ceiling. But a refused change alters nothing (rule 10), so we drop nothing in that case.
+None.
 
 ## Rules that must always hold
 1. The timeline says, at every tick that I asked about, what evaluating the rules at that tick would say: the outcome of the first rule that holds.
