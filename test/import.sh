@@ -61,6 +61,41 @@ fn main() {
 }
 END
 
+# This line makes a release refuse any guard of the package's that it can't prove for itself.
+mkdir src/strict
+cat > src/strict/main.stet <<'END'
+must not panic
+
+import local/crossings { Fields, Quantity, Rule, Rules, constant, field }
+
+fn main() {
+  rules = Rules<Text> {
+    ordered: [
+      Rule { when: [field("level").at_most(constant(0))], outcome: "empty" },
+      Rule { when: [field("level").below(constant(20))], outcome: "low" },
+    ],
+    otherwise: "fine",
+  }
+
+  var level = Quantity(at: 0, value: 100, rate: -3)
+  level.set_rate(at: 30, rate: -1)
+  fields: Fields = Map.of_pairs([("level", level)])
+
+  Console.print(rules.outcome_at(fields, 0))
+  if rules.next_change(fields, 0) is some(change) {
+    Console.print("{change.outcome} at {change.at}")
+  }
+
+  for span in rules.timeline(fields, from: 0, through: 60) {
+    Console.print("{span.first}-{span.last} {span.outcome}")
+  }
+
+  for reading in [level.value_at(60), level.spill_at(60), level.shortfall_at(60)] {
+    Console.print(reading?.decimal() else "none")
+  }
+}
+END
+
 stet release
 
 out/main > printed
@@ -68,6 +103,7 @@ out/tank >> printed
 out/gauge >> printed
 out/rest >> printed
 out/floats >> printed
+out/strict >> printed
 diff - printed <<'END'
 low at 27
 0-26 fine
@@ -85,4 +121,12 @@ fine
 1.25
 1.5 at 31
 [1.25, 1.5]
+fine
+low at 27
+0-26 fine
+27-39 low
+40-60 empty
+-20
+0
+0
 END
