@@ -3,7 +3,9 @@
 
 pub module
 
-must only panic explicitly
+// This line lets a claim prove a guard, but a user's own `must not panic` doesn't. So each guard
+// has to follow from the types, contracts and code around it, which test/import.sh checks.
+must not panic
 
 import ./core/comparison { check_values, evaluate }
 import ./core/limits

@@ -96,6 +96,53 @@ fn main() {
 }
 END
 
+# This does the same for every public call, so add any new one here. Its numbers come from outside,
+# so the release has to prove the calls for any that a user could give.
+mkdir src/every_call
+cat > src/every_call/main.stet <<'END'
+must not panic
+
+import local/crossings {
+  Fields, Period, Quantity, Rule, Rules, constant, field, shortfall, spill,
+}
+
+data Price { cents: F64, tags: List<Text> }
+
+fn ask<Outcome: Owned + Copy + Equal>(outcome: Outcome, fields: Fields, name: Str, n: [Int; 4]) {
+  when = [
+    field(name).below(constant(n[0])),
+    field(name).at_most(spill(name)),
+    spill(name).equal_to(shortfall(name)),
+    spill(name).other_than(constant(n[1])),
+    shortfall(name).at_least(field(name)),
+    constant(n[2]).above(field(name)),
+  ]
+
+  rules = Rules<Outcome> { ordered: [Rule { when: copy when[..], outcome }], otherwise: outcome }
+  is_same = rules.outcome_at(fields, n[0]) == outcome
+  is_steady = rules.next_change(fields, n[1]) is none
+  Console.print("{is_same} {is_steady} {rules.timeline(fields, n[2], n[3]).size}")
+}
+
+fn main() {
+  [a, b, c, d] = Env.args().filter_map(arg => arg.to_int()) else return
+  per = Period.of(d) else return
+  var level = Quantity(a, b, c, per)
+  level.set_limits(a, b, c, overriding: d > 0)
+  level.set_rate(b, c, overriding: a > 0)
+  level.set_value(c, d, overriding: b > 0)
+  level.deliver(d, a, overriding: c > 0)
+  readings = [level.value_at(b), level.spill_at(d), level.shortfall_at(c)]
+  Console.print(readings.map(reading => reading?.decimal() else "none").join(" "))
+  Console.print("{level.start()} to {level.latest_change()}")
+
+  var fields = Fields()
+  fields["{a}"] = level
+  ask(a, fields, "1", [a, b, c, d])
+  ask(Price { cents: F64(a), tags: [] }, fields, "1", [a, b, c, d])
+}
+END
+
 stet release
 
 out/main > printed
@@ -104,6 +151,7 @@ out/gauge >> printed
 out/rest >> printed
 out/floats >> printed
 out/strict >> printed
+out/every_call 1 2 3 4 >> printed
 diff - printed <<'END'
 low at 27
 0-26 fine
@@ -129,4 +177,8 @@ low at 27
 -20
 0
 0
+2 2 0
+1 to 4
+true true 1
+true true 1
 END
