@@ -16,6 +16,7 @@ None.
 10. A refused change alters nothing. If it's an overriding one, it drops nothing.
 11. A quantity that has taken an overriding change answers every question just as one that was never given the dropped changes.
 12. An overriding change leaves every tick before its own as it was.
+13. A program that says `must not panic` can be released with any of the package's calls.
 
 ## Other rules that a user would notice
 - At each tick, the movement since the tick before comes first, under the old rate and limits. That tick's changes then apply in the order given, each cut to the limits at once, and rules only see the result.

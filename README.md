@@ -141,14 +141,13 @@ The time taken depends on the rules, changes and crossings, and not on the numbe
 - Both totals start at 0 and never fall. A new value is cut to the nearer limit, and alters neither.
 - An ordinary change is refused with `OutOfOrder` exactly when it's dated before the latest one, or before the start, and an overriding one exactly when it's before the start. Limits that are in order are refused with `FloorAboveCeiling` exactly when their floor is above their ceiling. No other change is refused. A refusal gives the two ticks or limits at fault, and alters and drops nothing.
 - A question is refused exactly when a rule names a field that has no value at its first tick. The refusal names the first such field, as `UnknownField` if it wasn't given, and otherwise as `NotStarted` with its start.
-- `next_change` and `timeline` never loop forever. No index, sum, division or lookup in the package's own code can fail.
+- `next_change` and `timeline` never loop forever. No call panics, so a program that says `must not panic` can make all of them.
 
 The claims are beside the code, and the laws about several calls are in proved.stet.
 
 ### Where the proofs stop
 - Each call is proved here for a few types of outcome, including one that holds a float and whose `==` obeys none of the usual laws. Your own release doesn't prove the rules above again for your type, unless a claim of yours relies on them.
-- The proofs rely on the claims of Stet's `big` and std, and are about calls that return. They don't rule out running out of memory, or a panic inside those libraries.
-- Your release still counts a few of the package's lookups as able to panic. So it refuses calls to `outcome_at`, `next_change` and `timeline` under `must not panic`, but accepts them under `must only panic explicitly`.
+- The proofs rely on the claims of Stet's `big` and std, and are about calls that return. They don't rule out running out of memory.
 - They say nothing of how long a call takes. Speed is measured by bench/main.stet, and test/scale.stet only notices a large slowdown.
 
 ## What's tested
@@ -160,6 +159,6 @@ Only tested are how the time grows, the failures' messages and the defaults of `
 | tests/large.tests | The same calls with numbers of any size, against a model that finds crossings by bisection. |
 | tests/examples.tests, tests/limits.tests, tests/overriding.tests, core/*.tests | Cases worked out by hand. |
 | test/scale.stet | The answers for up to 100,000 rules, 20,000 comparisons in one rule and a million changes, deliveries or overriding changes, each within a limit on CPU time. |
-| test/import.sh | That a new project can add the package, release the examples above and one whose outcomes are floats, and get their output. |
+| test/import.sh | That a new project can add the package, release the examples above and one whose outcomes are floats, and get their output. Also that it can release every call under `must not panic`. |
 
 `stet prove --thorough` checks the proofs, and `stet test --thorough --scripts` runs all of these.

@@ -3,15 +3,15 @@
 
 pub module
 
-// This line lets a claim prove a guard, but a user's own `must not panic` doesn't. So each guard
-// has to follow from the types, contracts and code around it, which test/import.sh checks.
+// Here any claim can prove a guard, but a user's own `must not panic` makes little use of them.
+// test/import.sh checks that it accepts every call too.
 must not panic
 
-import ./core/comparison { check_values, evaluate }
+import ./core/comparison { check_values }
 import ./core/limits
 import ./core/line
 import ./core/quantity
-import ./core/rule { Known, Winner, are_right_from, nothing_known, winner_from }
+import ./core/rule { Known, Winner, are_right_from, holds_at, nothing_known, winner_from }
 import ./core/state
 
 // A moment, in whatever unit of time you choose. Any Int will do.
@@ -164,7 +164,7 @@ pub fn Rules.outcome_at(self, fields: Fields, tick: Tick) -> Outcome
   for index, rule in @ordered {
     invariant every earlier in 0..index { not @ordered[earlier].is_true(fields, tick) }
 
-    if rule.when.all(part => evaluate(part, fields, tick)) { return rule.outcome }
+    if holds_at(rule, fields, tick) { return rule.outcome }
   }
 
   @otherwise
@@ -256,12 +256,12 @@ fn Rules.longest_span(
   require known.size == @ordered.size
   proved require @has_values(fields, first), first <= limit
   proved require are_right_from(known, @ordered, 0, fields, first)
-  claim result.first == first and result.last <= limit and @agrees_with(result, fields)
-  claim if result.last < limit {
+  claim succeeds and result.first == first and result.last <= limit and @agrees_with(result, fields)
+  claim if succeeds and result.last < limit {
     @has_takeover(fields, result.last + 1) and @outcome(fields, result.last + 1) != result.outcome
   }
 
-  claim are_right_from(known, @ordered, 0, fields, result.last + 1)
+  claim succeeds and are_right_from(known, @ordered, 0, fields, result.last + 1)
   claim terminates
 
   opening = @winner_to_crossing(fields, first, edit known)
@@ -284,10 +284,12 @@ fn Rules.longest_span(
 fn Rules.winner_to_crossing(self, fields: Fields, first: Tick, edit known: [Known]) -> Winner {
   require known.size == @ordered.size
   proved require @has_values(fields, first), are_right_from(known, @ordered, 0, fields, first)
-  claim first <= result.last and are_right_from(known, @ordered, 0, fields, first)
-  claim every tick in first..=result.last {
-    (@winner(fields, tick) else @ordered.size) == result.index
-  }
+  claim succeeds
+    and first <= result.last
+    and are_right_from(known, @ordered, 0, fields, first)
+    and every tick in first..=result.last {
+      (@winner(fields, tick) else @ordered.size) == result.index
+    }
 
   winner_from(@ordered, 0, fields, first, edit known)
 }

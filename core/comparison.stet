@@ -132,13 +132,19 @@ pub fn check_values(comparison: Comparison, fields: Fields, tick: Tick) {
 
 fn Term.check_value(self, fields: Fields, tick: Tick) {
   :field(name) | :spill(name) | :shortfall(name) = self else return
-  quantity = fields.get(name) else fail UnknownField { name }
-  if tick < quantity.start() { fail NotStarted { name, start: quantity.start() } }
+  start = look_up(fields, name).start()
+  if tick < start { fail NotStarted { name, start } }
+}
+
+// A question checks its fields first, so its later lookups are proved to succeed. They still can't
+// say `else never`, since a user's `must not panic` would refuse that.
+fn look_up(fields: Fields, name: Str) -> read Quantity {
+  fields.get(name) else fail UnknownField { name }
 }
 
 pub fn evaluate(comparison: Comparison, fields: Fields, tick: Tick) -> Bool {
   proved require comparison.has_values(fields, tick)
-  claim result == comparison.is_true(fields, tick)
+  claim succeeds and result == comparison.is_true(fields, tick)
 
   comparison.relation.accepts(comparison.gap_from(fields, tick).line.at(tick).sign())
 }
@@ -149,8 +155,9 @@ pub data Verdict { holds: Bool, last: Tick }
 // The verdict lasts until the two sides meet, part or cross, or either changes course.
 pub fn verdict_from(comparison: Comparison, fields: Fields, first: Tick) -> Verdict {
   proved require comparison.has_values(fields, first)
-  claim first <= result.last
-  claim every tick in first..=result.last { comparison.is_true(fields, tick) == result.holds }
+  claim succeeds
+    and first <= result.last
+    and every tick in first..=result.last { comparison.is_true(fields, tick) == result.holds }
 
   gap = comparison.gap_from(fields, first)
   run = gap.line.sign_run(first)
@@ -174,8 +181,7 @@ type Gap { line: Line, last: Tick }
 
 fn Comparison.gap_from(self, fields: Fields, first: Tick) -> Gap {
   proved require @has_values(fields, first)
-  claim first <= result.last
-  claim every tick in first..=result.last {
+  claim succeeds and first <= result.last and every tick in first..=result.last {
     result.line.height(tick)
       == @left.numerator(fields, tick) * @right.denominator(fields)
         - @right.numerator(fields, tick) * @left.denominator(fields)
@@ -191,13 +197,15 @@ fn Comparison.gap_from(self, fields: Fields, first: Tick) -> Gap {
 
 fn Term.stretch(self, fields: Fields, first: Tick) -> Stretch {
   proved require @has_value(fields, first)
-  claim result.per == @denominator(fields) and first <= result.last
-  claim every tick in first..=result.last { result.line.height(tick) == @numerator(fields, tick) }
+  claim succeeds
+    and result.per == @denominator(fields)
+    and first <= result.last
+    and every tick in first..=result.last { result.line.height(tick) == @numerator(fields, tick) }
 
   match self {
-    :field(name) => stretch_from(fields.get(name) else never, :value, first)
-    :spill(name) => stretch_from(fields.get(name) else never, :spill, first)
-    :shortfall(name) => stretch_from(fields.get(name) else never, :shortfall, first)
+    :field(name) => stretch_from(look_up(fields, name), :value, first)
+    :spill(name) => stretch_from(look_up(fields, name), :spill, first)
+    :shortfall(name) => stretch_from(look_up(fields, name), :shortfall, first)
     :constant(value) => Stretch {
       line: Line.flat(Integer.from_int(value)),
       per: 1,

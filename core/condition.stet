@@ -8,12 +8,42 @@
 import ./comparison { Comparison, Fields, Verdict, verdict_from }
 import ./line { Tick, last_tick }
 
-pub spec fn all_hold(parts: [Comparison], fields: Fields, tick: Int) -> Bool {
+// A rule's comparisons, with a place for a verdict beside each.
+pub type Condition { parts: [Comparison], known: List<Verdict?> } where known.size == parts.size
+
+pub fn Condition.new(parts: [Comparison]) -> Condition {
+  Condition { parts, known: List.filled(parts.size, none) }
+}
+
+// It's about these comparisons, and knows nothing of them yet.
+pub spec fn Condition.is_blank(self, parts: [Comparison]) -> Bool {
+  identical(@parts, parts) and @known.all(kept => kept is none)
+}
+
+// It's about these comparisons, and all that it knows of them at this tick is right.
+pub spec fn Condition.is_right(self, parts: [Comparison], fields: Fields, tick: Int) -> Bool {
+  identical(@parts, parts) and verdicts_are_right(@known, @parts, fields, tick)
+}
+
+pub fn Condition.verdict(edit self, fields: Fields, first: Tick) -> Verdict {
+  spec parts = old @parts
+
+  proved require every part in @parts { part.has_values(fields, first) }
+  proved require every tick in first..=last_tick { @is_right(@parts, fields, tick) }
+  claim every tick in first..=last_tick { @is_right(parts, fields, tick) }
+  claim succeeds
+    and first <= result.last
+    and every tick in first..=result.last { all_hold(parts, fields, tick) == result.holds }
+
+  verdict_on_all(@parts, fields, first, edit @known)
+}
+
+spec fn all_hold(parts: [Comparison], fields: Fields, tick: Int) -> Bool {
   every part in parts { part.is_true(fields, tick) }
 }
 
 // Each verdict that hasn't run out by this tick is right about its group.
-pub spec fn verdicts_are_right(
+spec fn verdicts_are_right(
   known: [Verdict?],
   parts: [Comparison],
   fields: Fields,
@@ -33,18 +63,19 @@ pub spec fn verdicts_are_right(
     }
 }
 
-pub fn verdict_on_all(
+fn verdict_on_all(
   parts: [Comparison],
   fields: Fields,
   first: Tick,
   edit known: [Verdict?],
 ) -> Verdict {
+  require known.size == parts.size
   proved require every part in parts { part.has_values(fields, first) }
-  proved require known.size == parts.size
   proved require every tick in first..=last_tick { verdicts_are_right(known, parts, fields, tick) }
   claim every tick in first..=last_tick { verdicts_are_right(known, parts, fields, tick) }
-  claim first <= result.last
-  claim every tick in first..=result.last { all_hold(parts, fields, tick) == result.holds }
+  claim succeeds
+    and first <= result.last
+    and every tick in first..=result.last { all_hold(parts, fields, tick) == result.holds }
   decreases parts.size
 
   if parts.is_empty() { return Verdict { holds: true, last: last_tick } }

@@ -252,7 +252,8 @@ pub fn stretch_from(quantity: Quantity, measure: Measure, first: Tick) -> Stretc
     result.line.height(tick) == quantity.state(tick).scaled(measure)
   }
 
-  started = quantity.pieces.partition_point(piece => piece.first <= first)
+  // The first piece has always started, so only the others are searched.
+  started = 1 + quantity.pieces[1..].partition_point(piece => piece.first <= first)
   last = if quantity.pieces.get(started) is some(next) { next.first - 1 } else { last_tick }
   quantity.pieces[started - 1].stretch(measure, quantity.per, first, last)
 }

@@ -1,7 +1,7 @@
 // Ordered rules, and which of them applies.
 
-import ./comparison { Comparison, Fields, Verdict }
-import ./condition { verdict_on_all, verdicts_are_right }
+import ./comparison { Comparison, Fields, evaluate }
+import ./condition { Condition }
 import ./line { Tick, last_tick }
 
 // A rule holds when all of its comparisons do, so one that has none always holds.
@@ -13,6 +13,17 @@ pub spec fn Rule.has_values(self, fields: Fields, tick: Int) -> Bool {
 
 pub spec fn Rule.is_true(self, fields: Fields, tick: Int) -> Bool {
   every part in @when { part.is_true(fields, tick) }
+}
+
+pub fn holds_at<Outcome: Owned>(rule: Rule<Outcome>, fields: Fields, tick: Tick) -> Bool {
+  proved require rule.has_values(fields, tick)
+  claim succeeds and result == rule.is_true(fields, tick)
+
+  for part in rule.when {
+    if not evaluate(part, fields, tick) { return false }
+  }
+
+  true
 }
 
 // The position of the first rule in a group that holds, or of the group's end if none does, and a
@@ -34,13 +45,13 @@ pub spec fn wins<Outcome: Owned>(
 
 // A search splits the rules into groups, as condition.stet does with comparisons. For each rule, it
 // keeps the winner of the group that has that rule in its middle, and the rule's own verdicts.
-pub type Known { winner: Winner?, verdicts: List<Verdict?> }
+pub type Known { winner: Winner?, condition: Condition }
 
 pub fn nothing_known<Outcome: Owned>(rules: [Rule<Outcome>]) -> List<Known> {
   claim result.size == rules.size
   claim every fields: Fields { are_right_from(result, rules, 0, fields, Int.min_value()) }
 
-  rules.map(rule => Known { winner: none, verdicts: List.filled(rule.when.size, none) })
+  rules.map(rule => Known { winner: none, condition: Condition(rule.when) })
 }
 
 pub spec fn are_right_from<Outcome: Owned>(
@@ -70,7 +81,7 @@ spec fn are_right_at<Outcome: Owned>(
   middle = start + half
   are_right_at(known[..half], rules, start, fields, tick)
     and are_right_at(known[half + 1..], rules, middle + 1, fields, tick)
-    and verdicts_are_right(known[half].verdicts, rules[middle].when, fields, tick)
+    and known[half].condition.is_right(rules[middle].when, fields, tick)
     and if known[half].winner is some(kept) and tick <= kept.last {
       wins(kept.index, rules, start, start + known.size, fields, tick)
     }
@@ -78,9 +89,7 @@ spec fn are_right_at<Outcome: Owned>(
 
 spec fn are_blank<Outcome: Owned>(known: [Known], rules: [Rule<Outcome>], start: Int) -> Bool {
   0 <= start <= rules.size - known.size and every index in 0..known.size {
-    known[index].winner is none
-      and known[index].verdicts.size == rules[start + index].when.size
-      and known[index].verdicts.all(kept => kept is none)
+    known[index].winner is none and known[index].condition.is_blank(rules[start + index].when)
   }
 }
 
@@ -96,10 +105,12 @@ pub fn winner_from<Outcome: Owned>(
   require start + known.size <= rules.size
   proved require every rule in rules { rule.has_values(fields, first) }
   proved require are_right_from(known, rules, start, fields, first)
-  claim first <= result.last and are_right_from(known, rules, start, fields, first)
-  claim every tick in first..=result.last {
-    wins(result.index, rules, start, start + known.size, fields, tick)
-  }
+  claim succeeds
+    and first <= result.last
+    and are_right_from(known, rules, start, fields, first)
+    and every tick in first..=result.last {
+      wins(result.index, rules, start, start + known.size, fields, tick)
+    }
 
   decreases known.size
 
@@ -111,7 +122,7 @@ pub fn winner_from<Outcome: Owned>(
   middle = start + half
   var winner = winner_from(rules, start, fields, first, edit known[..half])
   if winner.index == middle {
-    verdict = verdict_on_all(rules[middle].when, fields, first, edit known[half].verdicts)
+    verdict = known[half].condition.verdict(fields, first)
     winner.last = min(winner.last, verdict.last)
     if not verdict.holds {
       later = winner_from(rules, middle + 1, fields, first, edit known[half + 1..])
