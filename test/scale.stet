@@ -169,6 +169,27 @@ fn check_idle_crossings(rule_count: Size, width: Size) {
   }
 }
 
+// A tick is a minute. Each hour, the level falls from 100 to 41, and a delivery restores it.
+fn hourly_deliveries(hours: Size) -> Quantity {
+  var level = Quantity(at: 0, value: 100, rate: -1)
+  level.set_limits(at: 0, floor: 0, ceiling: 200)
+  for hour in 1..=hours { level.deliver(at: 60 * hour, amount: 60) }
+  level
+}
+
+// Asks about the coming day at each hour of a year. The level is low 81 ticks after the plan ends.
+fn check_the_coming_day(planned_hours: Size) {
+  fields = tank(hourly_deliveries(planned_hours))
+  rules = Rules<Int> { ordered: [level_below(20, 1)], otherwise: 0 }
+  low = Change { at: 60 * planned_hours + 81, outcome: 1 }
+  for hour in 1..=8_760 {
+    expected = if hour > planned_hours - 23 { some(low) } else { none }
+    if rules.next_change(fields, now: 60 * hour, through: 60 * hour + 1_440) != expected {
+      fail Wrong { what: "the next change within a day of hour {hour}" }
+    }
+  }
+}
+
 // Each limit is over ten times what its check needs, so that a slow machine still passes.
 fn cpu(time: Duration) -> tasks.Limits { tasks.Limits { cpu: :total(time) } }
 
@@ -183,4 +204,5 @@ fn main() {
   }
 
   tasks.isolated(limits: cpu(15s), () => check_many_tanks(10_000))
+  tasks.isolated(limits: cpu(5s), () => check_the_coming_day(8_760))
 }

@@ -84,6 +84,27 @@ test "the next change is the first whole tick past the crossing" {
   expect tank_rules().next_change(fields, now: 34) is none
 }
 
+test "with a last tick, a change is found on that tick, and not after it" {
+  var level = Quantity(at: 0, value: 100, rate: -3)
+  level.set_rate(at: 30, rate: -1)
+  fields = tank(level)
+  rules = tank_rules()
+  expect rules.next_change(fields, now: 0, through: 26) is none
+  expect rules.next_change(fields, now: 0, through: 27) == Change { at: 27, outcome: Status.low }
+  expect rules.next_change(fields, now: 27, through: 39) is none
+  expect rules.next_change(fields, now: 27, through: 40) == Change { at: 40, outcome: Status.empty }
+}
+
+test "a last tick that isn't after now finds no change, but the fields are still checked" {
+  fields = tank(Quantity(at: 0, value: 100, rate: -3))
+  through = each(26, 5, Int.min_value())
+  var rules = tank_rules()
+  expect rules.next_change(fields, 26, through) is none
+
+  rules.ordered.push(Rule { when: [field("b").above(constant(0))], outcome: :low })
+  expect rules.next_change(fields, 26, through) fails UnknownField { name: "b" }
+}
+
 test "a refill at the tick of a crossing puts it off" {
   var level = Quantity(at: 0, value: 100, rate: -3)
   level.set_value(at: 27, value: 100)
