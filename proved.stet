@@ -106,6 +106,22 @@ pub proof fn nobody_wakes_for_nothing(rules: Rules<Text>, fields: Fields, now: T
   }
 }
 
+// With a last tick, no change is missed through that tick, and none after it is reported.
+pub proof fn a_last_tick_hides_only_what_follows(
+  rules: Rules<Text>,
+  fields: Fields,
+  now: Tick,
+  through: Tick,
+) {
+  require rules.has_values(fields, now)
+
+  claim if rules.next_change(fields, now) is some(change) and change.at <= through {
+    rules.next_change(fields, now, through) == some(change)
+  } else {
+    rules.next_change(fields, now, through) is none
+  }
+}
+
 // Looking any tick up in the timeline finds a span, and gives the same as direct evaluation.
 pub fn look_up_in_timeline(
   rules: Rules<Text>,

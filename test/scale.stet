@@ -205,4 +205,5 @@ fn main() {
 
   tasks.isolated(limits: cpu(15s), () => check_many_tanks(10_000))
   tasks.isolated(limits: cpu(5s), () => check_the_coming_day(8_760))
+  tasks.isolated(limits: cpu(30s), () => check_the_coming_day(1_000_000))
 }

@@ -254,6 +254,8 @@ fn compare_answers(world: World, quantities: [Quantity], tick: Int) -> List<Span
       expect level.shortfall_at(now) == world.plans[0].rounded_at(:shortfall, now)
       expect rules.outcome_at(fields, now) == span.outcome
       expect rules.next_change(fields, now) == change
+      expect rules.next_change(fields, now, through: span.last) is none
+      expect rules.next_change(fields, now, through: change?.at else end_of_time) == change
       expect rules.timeline(fields, from, now) == spans[..index] + [Span { ..span, last: now }]
     }
   }

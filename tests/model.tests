@@ -207,6 +207,11 @@ fn compare_answers(plain: [PlainRule], plans: [Plan], fields: Fields, from: Int)
         expect color_at(plain, plans, change.at) == change.outcome
           and change.outcome != span.outcome
       }
+
+      for through in [tick - 1, tick, span.last, span.last + 1, end] {
+        expected = if found is some(change) and change.at <= through { found } else { none }
+        expect rules.next_change(fields, tick, through) == expected
+      }
     }
   }
 
@@ -231,6 +236,8 @@ fn compare_from_before_the_start(plain: [PlainRule], plans: [Plan]) -> List<Refu
 
     expect refusal_of(() => { _ = rules.outcome_at(fields, tick) }) == refusal
     expect refusal_of(() => { _ = rules.next_change(fields, tick) }) == refusal
+    expect refusal_of(() => { _ = rules.next_change(fields, tick, end) }) == refusal
+    expect refusal_of(() => { _ = rules.next_change(fields, tick, tick - 1) }) == refusal
     expect refusal_of(() => { _ = rules.timeline(fields, tick, end) }) == refusal
     expect refusal_of(() => { _ = rules.timeline(fields, tick, tick - 1) }) == refusal
     refusals.push(refusal)
