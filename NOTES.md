@@ -5,7 +5,7 @@ None.
 
 ## Rules that must always hold
 1. The timeline says, at every tick that I asked about, what evaluating the rules at that tick would say: the outcome of the first rule that holds.
-2. If I sleep until the next change, I miss nothing. If I'm told that there is none, the outcome never changes.
+2. If I sleep until the next change, I miss nothing. If I give no last tick and I'm told that there is none, the outcome never changes.
 3. I'm never woken for nothing: the outcome at a change differs from the one just before it.
 4. An equality that falls between two ticks never fires. A field that stops on a limit is still on it at the next tick, so that equality does.
 5. A field moves at exactly the rates that I gave, unless a limit holds it, and a change never alters its past.
@@ -17,6 +17,7 @@ None.
 11. A quantity that has taken an overriding change answers every question just as one that was never given the dropped changes.
 12. An overriding change leaves every tick before its own as it was.
 13. A program that says `must not panic` can be released with any of the package's calls.
+14. If I give a last tick, I miss no change through that tick, and I'm told of none after it.
 
 ## Other rules that a user would notice
 - At each tick, the movement since the tick before comes first, under the old rate and limits. That tick's changes then apply in the order given, each cut to the limits at once, and rules only see the result.

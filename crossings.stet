@@ -171,16 +171,20 @@ pub fn Rules.outcome_at(self, fields: Fields, tick: Tick) -> Outcome
 }
 
 // Finds the earliest tick after `now` whose outcome differs from the one at `now`. Returns none if
-// the outcome never changes.
-pub fn Rules.next_change(self, fields: Fields, now: Tick) -> Change<Outcome>?
-    fails UnknownField | NotStarted {
+// there's none up to and including `through`, which is as far as it looks.
+pub fn Rules.next_change(
+  self,
+  fields: Fields,
+  now: Tick,
+  through: Tick = last_tick,
+) -> Change<Outcome>? fails UnknownField | NotStarted {
   spec current = @outcome(fields, now)
 
   claim succeeds == @has_values(fields, now)
   claim if fails UnknownField(refusal) { @is_unknown(refusal, fields, now) }
   claim if fails NotStarted(refusal) { @is_not_started(refusal, fields, now) }
   claim if succeeds and result is some(change) {
-    now < change.at
+    now < change.at <= through
       and identical(change.outcome, @outcome(fields, change.at))
       and change.outcome != current
       and @has_takeover(fields, change.at)
@@ -188,15 +192,17 @@ pub fn Rules.next_change(self, fields: Fields, now: Tick) -> Change<Outcome>?
   }
 
   claim if succeeds and result is none {
-    every tick in now..=last_tick { is_same(@outcome(fields, tick), current) }
+    every tick in now..=through { is_same(@outcome(fields, tick), current) }
   }
 
   claim terminates
 
   @check_fields(fields, now)
+  if through <= now { return none }
+
   var known = nothing_known(@ordered)
-  span = @longest_span(fields, now, last_tick, edit known)
-  if span.last == last_tick { return none }
+  span = @longest_span(fields, now, through, edit known)
+  if span.last >= through { return none }
   Change {
     at: span.last + 1,
     outcome: @outcome_of(@winner_to_crossing(fields, span.last + 1, edit known)),

@@ -120,7 +120,7 @@ fn ask<Outcome: Owned + Copy + Equal>(outcome: Outcome, fields: Fields, name: St
 
   rules = Rules<Outcome> { ordered: [Rule { when: copy when[..], outcome }], otherwise: outcome }
   is_same = rules.outcome_at(fields, n[0]) == outcome
-  is_steady = rules.next_change(fields, n[1]) is none
+  is_steady = rules.next_change(fields, n[1], n[3]) is none
   Console.print("{is_same} {is_steady} {rules.timeline(fields, n[2], n[3]).size}")
 }
 
