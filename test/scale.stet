@@ -190,6 +190,31 @@ fn check_the_coming_day(planned_hours: Size) {
   }
 }
 
+// A hundred rules each compare a busy tank, and a switch that's off until after its last delivery.
+fn check_a_switch_that_stays_off(level: Quantity, is_switch_first: Bool) {
+  var switch = Quantity(at: 0, value: 0), fields = tank(level)
+  switch.set_value(at: 6_000_010, value: 1)
+  fields["switch"] = switch
+  fields["level"].deliver(at: 6_000_000, amount: 50)
+
+  var rules = Rules<Int> { ordered: [], otherwise: 0 }
+  for n in 1..=100 {
+    var when: List<Comparison> = [field("level").above(constant(100 + n))]
+    when.insert(if is_switch_first { 0 } else { 1 }, field("switch").equal_to(constant(1)))
+    rules.ordered.push(Rule { when, outcome: n })
+  }
+
+  expected: List<Span<Int>> = [
+    Span { first: 0, last: 6_000_009, outcome: 0 },
+    Span { first: 6_000_010, last: 6_000_048, outcome: 1 },
+    Span { first: 6_000_049, last: last_tick, outcome: 0 },
+  ]
+
+  if rules.timeline(fields, from: 0) != expected {
+    fail Wrong { what: "the timeline of a busy tank and a switch" }
+  }
+}
+
 // Each limit is over ten times what its check needs, so that a slow machine still passes.
 fn cpu(time: Duration) -> tasks.Limits { tasks.Limits { cpu: :total(time) } }
 
@@ -206,4 +231,9 @@ fn main() {
   tasks.isolated(limits: cpu(15s), () => check_many_tanks(10_000))
   tasks.isolated(limits: cpu(5s), () => check_the_coming_day(8_760))
   tasks.isolated(limits: cpu(30s), () => check_the_coming_day(1_000_000))
+
+  busy = hourly_deliveries(100_000)
+  for is_switch_first in [true, false] {
+    tasks.isolated(limits: cpu(1s), () => check_a_switch_that_stays_off(busy, is_switch_first))
+  }
 }
