@@ -3,7 +3,7 @@
 
 import ./crossings {
   Comparison, Fields, Period, Quantity, Rule, Rules, Span, State, Term, Tick, constant, covers,
-  field, last_tick, shortfall, spill,
+  field, last_tick, neighbors_differ, shortfall, spill,
 }
 
 // Rules whose outcome is whether one comparison holds.
@@ -149,6 +149,56 @@ proof fn some_span_has(spans: [Span<Text>], from: Int, through: Int, tick: Int) 
   final = spans[spans.size - 1]
   if tick < final.first {
     some_span_has(spans[..spans.size - 1], from, final.first - 1, tick)
+  }
+}
+
+pub fn the_order_of_comparisons_alters_no_answer(
+  a: Rules<Text>,
+  b: Rules<Text>,
+  fields: Fields,
+  now: Tick,
+  through: Tick,
+) -> Bool {
+  proved require differ_only_in_order(a, b)
+  claim if a.has_values(fields, now) { succeeds and result }
+
+  ours = a.timeline(fields, now, through)
+  prove b.has_values(fields, now)
+  theirs = b.timeline(fields, now, through)
+  prove every tick: Int { a.outcome(fields, tick) == b.outcome(fields, tick) }
+  proof a_timeline_is_unique(a, fields, ours, theirs, now, through)
+  ours == theirs
+    and a.outcome_at(fields, now) == b.outcome_at(fields, now)
+    and a.next_change(fields, now, through) == b.next_change(fields, now, through)
+}
+
+spec fn differ_only_in_order(a: Rules<Text>, b: Rules<Text>) -> Bool {
+  a.otherwise == b.otherwise
+    and a.ordered.size == b.ordered.size
+    and every index, rule in a.ordered {
+      rule.outcome == b.ordered[index].outcome and is_permutation(rule.when, b.ordered[index].when)
+    }
+}
+
+proof fn a_timeline_is_unique(
+  rules: Rules<Text>,
+  fields: Fields,
+  a: [Span<Text>],
+  b: [Span<Text>],
+  from: Int,
+  through: Int,
+) {
+  require covers(a, from, through),
+    neighbors_differ(a),
+    every span in a { rules.agrees_with(span, fields) }
+  require covers(b, from, through),
+    neighbors_differ(b),
+    every span in b { rules.agrees_with(span, fields) }
+  claim a == b
+
+  if a.size > 1 and b.size > 1 {
+    prove a[0] == b[0]
+    a_timeline_is_unique(rules, fields, a[1..], b[1..], a[1].first, through)
   }
 }
 

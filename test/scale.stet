@@ -215,6 +215,44 @@ fn check_a_switch_that_stays_off(level: Quantity, is_switch_first: Bool) {
   }
 }
 
+// Each rule has a switch that's on for just three ticks, among any number of comparisons of a busy
+// tank. Those always hold, never do or keep turning, and the switch may stand anywhere.
+fn check_a_switch_anywhere(level: Quantity) {
+  pulses = [0, 2_000_000, 4_000_030]
+  var switch = Quantity(at: 0, value: 0), fields = tank(level), rng = random.new(2)
+  for tick in pulses {
+    switch.set_value(at: tick, value: 1)
+    switch.set_value(at: tick + 1, value: 0)
+  }
+
+  fields["switch"] = switch
+  for _ in 0..300 {
+    highest = [40, 70, 200][rng.below(3)]
+    var limits = List.filled_by(1 + rng.below(1 << rng.below(10)), _ => rng.below(highest))
+    if rng.below(2) == 0 { limits.sort() }
+
+    var when = limits.map(limit => field("level").above(constant(limit)))
+    when.insert(rng.below(when.size + 1), field("switch").equal_to(constant(1)))
+    rules = Rules<Bool> { ordered: [Rule { when, outcome: true }], otherwise: false }
+    held = rules.timeline(fields, from: 0).filter(span => span.outcome)
+    expected = pulses.filter(tick => limits.all(limit => 100 - tick % 60 > limit))
+    if held.map(span => (span.first, span.last)) != expected.map(tick => (tick, tick)) {
+      fail Wrong { what: "the timeline of a switch among {limits.size} comparisons" }
+    }
+  }
+}
+
+// A comparison that's false all along is on the busy tank itself, so it has to be looked at after
+// each delivery. A thousand others, which all hold, mustn't be.
+fn check_a_busy_comparison_that_stays_false(level: Quantity, place: Size) {
+  var when = List.filled(1_000, field("level").above(constant(0)))
+  when.insert(place, field("level").above(constant(150)))
+  rules = Rules<Bool> { ordered: [Rule { when, outcome: true }], otherwise: false }
+  if rules.next_change(tank(level), now: 0) is not none {
+    fail Wrong { what: "the next change of a long rule that never holds" }
+  }
+}
+
 // Each limit is over ten times what its check needs, so that a slow machine still passes.
 fn cpu(time: Duration) -> tasks.Limits { tasks.Limits { cpu: :total(time) } }
 
@@ -235,5 +273,10 @@ fn main() {
   busy = hourly_deliveries(100_000)
   for is_switch_first in [true, false] {
     tasks.isolated(limits: cpu(1s), () => check_a_switch_that_stays_off(busy, is_switch_first))
+  }
+
+  tasks.isolated(limits: cpu(5s), () => check_a_switch_anywhere(busy))
+  for place in [0, 500, 1_000] {
+    tasks.isolated(limits: cpu(5s), () => check_a_busy_comparison_that_stays_false(busy, place))
   }
 }

@@ -1,6 +1,6 @@
 import crossings {
-  Change, Fields, FloorAboveCeiling, NotStarted, OutOfOrder, Quantity, Rule, Rules, Span,
-  UnknownField, constant, field, last_tick,
+  Change, Comparison, Fields, FloorAboveCeiling, NotStarted, OutOfOrder, Quantity, Rule, Rules,
+  Span, UnknownField, constant, field, last_tick,
 }
 
 type Status = empty | low | fine
@@ -63,6 +63,15 @@ test "if several fields are at fault, the first that the rules name is refused" 
 
   rules.ordered.reverse()
   expect rules.outcome_at(fields, 9) fails UnknownField { name: "levle" }
+}
+
+test "the order of a rule's comparisons decides which field is refused" {
+  when: List<Comparison> = [field("a").above(constant(0)), field("b").above(constant(0))]
+  var rules = Rules<Status> { ordered: [Rule { when, outcome: :low }], otherwise: :fine }
+  expect rules.timeline(Fields(), 0) fails UnknownField { name: "a" }
+
+  rules.ordered[0].when.reverse()
+  expect rules.timeline(Fields(), 0) fails UnknownField { name: "b" }
 }
 
 test "a refusal's message says what's wrong" {

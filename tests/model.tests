@@ -461,6 +461,22 @@ test "many long rules agree with stepping" {
   expect busy >= 50
 }
 
+test "the order of a rule's comparisons alters no answer" {
+  var rng = random.new(6)
+  for _ in 0..600 {
+    rules = real_rules(List.filled_by(5, _ => long_rule(edit rng)))
+    fields = real_fields(List.filled_by(2, _ => random_plan(edit rng, earliest)))
+    var shuffled = copy rules
+    for edit rule in shuffled.ordered { rng.shuffle(edit rule.when) }
+
+    for tick in earliest..=end {
+      expect shuffled.outcome_at(fields, tick) == rules.outcome_at(fields, tick)
+      expect shuffled.next_change(fields, tick) == rules.next_change(fields, tick)
+      expect shuffled.timeline(fields, tick) == rules.timeline(fields, tick)
+    }
+  }
+}
+
 test "busy fields with different starts agree with stepping" {
   var rng = random.new(2), both_refused = 0
   for _ in 0..1000 {
