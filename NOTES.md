@@ -18,6 +18,7 @@ None.
 12. An overriding change leaves every tick before its own as it was.
 13. A program that says `must not panic` can be released with any of the package's calls.
 14. If I give a last tick, I miss no change through that tick, and I'm told of none after it.
+15. The order of a rule's comparisons never alters an outcome, a next change or a timeline.
 
 ## Other rules that a user would notice
 - At each tick, the movement since the tick before comes first, under the old rate and limits. That tick's changes then apply in the order given, each cut to the limits at once, and rules only see the result.

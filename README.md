@@ -129,11 +129,14 @@ If you only care about the near future, give `next_change` a last tick, as in `t
 
 The time taken depends on the rules, changes and crossings, and not on the number of ticks between them. Each call reads all the rules once. After that, a crossing costs about the logarithm of the number of comparisons, and a change to a field can cost that for each comparison that names it. In bench/main.stet, a timeline took 0.4 s for 3 rules and a million changes, 5 ms for 10,000 rules that take over in turn, and 0.8 s for 1,000 rules about one field that has 10,000 changes. Reaching a limit counts as a crossing, and once a quantity has had limits, its changes take a few times as much time and memory.
 
+Write a rule's comparisons in any order, since that only decides which field a refusal names. One that stays false is soon found wherever it stands, and its rule then costs about as little as that comparison would alone.
+
 ## What's proved
 - Each of the six comparisons, from `below` to `above`, means what it says, between any two fields, constants or totals. A field's totals are its spill and its shortfall.
 - Direct evaluation gives the outcome of the first rule that holds, on the fields' exact values and totals.
 - A timeline covers the ticks asked for, with no gap or overlap, and agrees with direct evaluation at every one. Neighboring spans have different outcomes.
 - The next change is the earliest tick with a different outcome. It's never after the last tick that you gave. If there is none, the outcome stays the same through that tick, or through the largest Int if you gave none.
+- The order of a rule's comparisons never alters an outcome, a next change or a timeline.
 - A new outcome is only reported when a different rule or `otherwise` takes over, even if the outcome holds a NaN.
 - An equality holds at just the ticks at which its sides are exactly equal, so one that falls between two ticks never fires, and one that falls on a tick isn't missed. That goes for two fields too, whatever changes they've had.
 - A quantity follows the values, rates, deliveries and limits that it was given and hasn't dropped, in the order given, and `value_at`, `spill_at` and `shortfall_at` round down. A change, overriding or not, leaves every tick before its own as it was.
@@ -160,7 +163,7 @@ Only tested are how the time grows, the failures' messages and the defaults of `
 | tests/model.tests | All three calls and the readings, against a model that steps a tick at a time. It has limits, deliveries, totals, fields that start at different ticks or are missing, and changes that come out of order or override others. |
 | tests/large.tests | The same calls with numbers of any size, against a model that finds crossings by bisection. |
 | tests/examples.tests, tests/limits.tests, tests/overriding.tests, core/*.tests | Cases worked out by hand. |
-| test/scale.stet | The answers for up to 100,000 rules, 20,000 comparisons in one rule and a million changes, deliveries or overriding changes, and for a year of questions about the coming day, each within a limit on CPU time. |
+| test/scale.stet | The answers for up to 100,000 rules, 20,000 comparisons in one rule and a million changes, deliveries or overriding changes, for a year of questions about the coming day, and for a comparison that stays false anywhere in its rule, each within a limit on CPU time. |
 | test/import.sh | That a new project can add the package, release the examples above and one whose outcomes are floats, and get their output. Also that it can release every call under `must not panic`. |
 
 `stet prove --thorough` checks the proofs, and `stet test --thorough --scripts` runs all of these.

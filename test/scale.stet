@@ -253,6 +253,22 @@ fn check_a_busy_comparison_that_stays_false(level: Quantity, place: Size) {
   }
 }
 
+// Two comparisons of the tank are false by turns, so reading a rule in order never gets past them.
+fn check_a_switch_behind_a_seesaw(level: Quantity) {
+  var fields = tank(level)
+  fields["switch"] = Quantity(at: 0, value: 0)
+  when: List<Comparison> = [
+    field("level").above(constant(70)),
+    field("level").at_most(constant(70)),
+    field("switch").equal_to(constant(1)),
+  ]
+
+  rules = Rules<Bool> { ordered: List.filled(100, Rule { when, outcome: true }), otherwise: false }
+  if rules.next_change(fields, now: 0) is not none {
+    fail Wrong { what: "the next change of a switch behind a seesaw" }
+  }
+}
+
 // Each limit is over ten times what its check needs, so that a slow machine still passes.
 fn cpu(time: Duration) -> tasks.Limits { tasks.Limits { cpu: :total(time) } }
 
@@ -276,6 +292,7 @@ fn main() {
   }
 
   tasks.isolated(limits: cpu(5s), () => check_a_switch_anywhere(busy))
+  tasks.isolated(limits: cpu(1s), () => check_a_switch_behind_a_seesaw(busy))
   for place in [0, 500, 1_000] {
     tasks.isolated(limits: cpu(5s), () => check_a_busy_comparison_that_stays_false(busy, place))
   }
