@@ -163,6 +163,7 @@ low at 27
 50-83 fine
 84-86 empty
 87-100 penalty
+reorder at 3858
 reorder at 3498
 18
 fine

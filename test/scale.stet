@@ -190,6 +190,20 @@ fn check_the_coming_day(planned_hours: Size) {
   }
 }
 
+// Each reading changes the field in place, as the README shows, and is followed by a question.
+// Neither may copy the history.
+fn check_readings_in_place(hours: Size, readings: Size) {
+  var fields = tank(hourly_deliveries(hours))
+  rules = Rules<Int> { ordered: [level_below(20, 1)], otherwise: 0 }
+  for now in 60 * hours..60 * hours + readings {
+    fields["level"].deliver(at: now + 10, amount: 60)
+    fields["level"].set_value(at: now, value: 50, overriding: true)
+    if rules.next_change(fields, now) != Change { at: now + 31, outcome: 1 } {
+      fail Wrong { what: "the next change after a reading at {now}" }
+    }
+  }
+}
+
 // A hundred rules each compare a busy tank, and a switch that's off until after its last delivery.
 fn check_a_switch_that_stays_off(level: Quantity, is_switch_first: Bool) {
   var switch = Quantity(at: 0, value: 0), fields = tank(level)
@@ -285,6 +299,7 @@ fn main() {
   tasks.isolated(limits: cpu(15s), () => check_many_tanks(10_000))
   tasks.isolated(limits: cpu(5s), () => check_the_coming_day(8_760))
   tasks.isolated(limits: cpu(30s), () => check_the_coming_day(1_000_000))
+  tasks.isolated(limits: cpu(30s), () => check_readings_in_place(1_000_000, 10_000))
 
   busy = hourly_deliveries(100_000)
   for is_switch_first in [true, false] {

@@ -1,7 +1,8 @@
 // Cases worked out by hand, for changes that override what was planned after them.
 
 import crossings {
-  Change, FloorAboveCeiling, OutOfOrder, Quantity, Rules, constant, field, last_tick, shortfall,
+  Change, Fields, FloorAboveCeiling, OutOfOrder, Quantity, Rules, constant, field, last_tick,
+  shortfall,
 }
 import ./helpers { rules_of, shortfalls, spills, tank, timeline, values }
 
@@ -123,4 +124,20 @@ test "overriding limits whose floor is above their ceiling drop nothing" {
   ) fails FloorAboveCeiling { floor: 5, ceiling: 4 }
 
   expect level.latest_change() == 4_320 and values(level, [4_320]) == "5960"
+}
+
+test "a field takes an overriding reading in place, between two questions" {
+  rules = rules_of([(field("level").below(constant(1_500)), "reorder")], otherwise: "fine")
+  var fields = tank(with_a_planned_delivery())
+  expect rules.next_change(fields, now: 0) == Change<Text> { at: 3_858, outcome: "reorder" }
+
+  fields["level"].set_value(at: 1_440, value: 3_900, overriding: true)
+  expect rules.next_change(fields, now: 1_440) == Change<Text> { at: 3_498, outcome: "reorder" }
+}
+
+test "a change to the original doesn't reach a field" {
+  var level = with_a_planned_delivery(), fields = Fields()
+  fields["level"] = level
+  level.set_value(at: 1_440, value: 3_900, overriding: true)
+  expect values(level, [1_440]) == "3900" and values(fields["level"], [1_440]) == "4320"
 }
