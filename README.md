@@ -93,9 +93,6 @@ fn main() {
   level.set_limits(at: 0, floor: 0, ceiling: 8_000)
   level.deliver(at: 4_320, amount: 5_000)
 
-  // The gauge is read before that delivery is due, which calls it off.
-  level.set_value(at: 1_440, value: 3_900, overriding: true)
-
   rules = Rules<Text> {
     ordered: [Rule { when: [field("level").below(constant(1_500))], outcome: "reorder" }],
     otherwise: "fine",
@@ -104,11 +101,20 @@ fn main() {
   var fields = Fields()
   fields["level"] = level
 
+  if rules.next_change(fields, now: 0) is some(change) {
+    Console.print("{change.outcome} at {change.at}")  // reorder at 3858
+  }
+
+  // The gauge is read before the delivery is due, which calls it off. Change the field in place.
+  fields["level"].set_value(at: 1_440, value: 3_900, overriding: true)
+
   if rules.next_change(fields, now: 1_440) is some(change) {
     Console.print("{change.outcome} at {change.at}")  // reorder at 3498
   }
 }
 ```
+
+Putting a quantity among the fields copies its whole history, and later changes to the original don't reach the field. So put it there once, and from then on change the field in place, as above. `fields["level"]` panics if there's no such field, so under `must not panic`, reach it with `if edit fields.get("level") is some(tank) { … }`.
 
 `set_rate`, `set_value`, `deliver` and `set_limits` all take `overriding: true`. That drops every change that's dated after `at`, of whatever kind, and then makes this one as usual, after any others at its own tick. What's dropped leaves no trace, so plan it again if you still want it. An overriding delivery of 0 just calls the plans off.
 

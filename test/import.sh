@@ -138,6 +138,7 @@ fn main() {
 
   var fields = Fields()
   fields["{a}"] = level
+  if edit fields.get("1") is some(tank) { tank.set_value(d, b, overriding: true) }
   ask(a, fields, "1", [a, b, c, d])
   ask(Price { cents: F64(a), tags: [] }, fields, "1", [a, b, c, d])
 }
