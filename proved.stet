@@ -499,3 +499,31 @@ pub fn any_outcome_will_do(rules: Rules<Lawless>, fields: Fields, tick: Tick) {
   _ = rules.next_change(fields, tick)
   _ = rules.timeline(fields, tick)
 }
+
+// Whatever else `==` does, a change differs from the tick before it if two outcomes that equal a
+// third also equal each other. With a tolerance they needn't, and then nor need a change differ.
+pub proof fn a_change_differs_from_the_tick_before(
+  rules: Rules<Lawless>,
+  fields: Fields,
+  now: Tick,
+  through: Tick,
+) {
+  require rules.has_values(fields, now), equality_is_transitive(rules, fields)
+
+  claim if rules.next_change(fields, now, through) is some(change) {
+    change.outcome != rules.outcome(fields, change.at - 1)
+  }
+
+  claim every span in rules.timeline(fields, now, through) {
+    span.first == now or span.outcome != rules.outcome(fields, span.first - 1)
+  }
+}
+
+spec fn equality_is_transitive(rules: Rules<Lawless>, fields: Fields) -> Bool {
+  every a: Tick, b: Tick, c: Tick {
+    if rules.outcome(fields, a) == rules.outcome(fields, b)
+        and rules.outcome(fields, b) == rules.outcome(fields, c) {
+      rules.outcome(fields, a) == rules.outcome(fields, c)
+    }
+  }
+}

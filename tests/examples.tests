@@ -147,6 +147,46 @@ test "an outcome that holds a NaN lasts as long as its rule does" {
     == [(0, Status.fine), (21, Status.low)]
 }
 
+// Two prices are equal if they're within a cent, so two that equal a third can still differ.
+type Price { cents: Int }
+
+Price is Equal {
+  fn equals(self, other: Price) -> Bool { (@cents - other.cents).abs() <= 1 }
+}
+
+// The price is 100 until the age of 10, and 101 until 20.
+fn prices(final: Int) -> Rules<Price> {
+  Rules {
+    ordered: [
+      Rule { when: [field("age").below(constant(10))], outcome: Price { cents: 100 } },
+      Rule { when: [field("age").below(constant(20))], outcome: Price { cents: 101 } },
+    ],
+    otherwise: Price { cents: final },
+  }
+}
+
+fn aging() -> Fields { Map.of_pairs([("age", Quantity(at: 0, value: 0, rate: 1))]) }
+
+fn next_price(rules: Rules<Price>, now: Int) -> (Int, Int)? {
+  rules.next_change(aging(), now).map(change => (change.at, change.outcome.cents))
+}
+
+fn price_spans(rules: Rules<Price>) -> List<(Int, Int, Int)> {
+  rules.timeline(aging(), 0, 30).map(span => (span.first, span.last, span.outcome.cents))
+}
+
+test "a price that drifts changes once it differs from where it began" {
+  expect next_price(prices(102), now: 0) == (20, 102)
+  expect next_price(prices(102), now: 10) is none
+  expect price_spans(prices(102)) == [(0, 19, 100), (20, 30, 102)]
+}
+
+test "a price that jumps is no change if it still equals where it began" {
+  expect next_price(prices(99), now: 0) is none
+  expect next_price(prices(99), now: 10) == (20, 99)
+  expect price_spans(prices(99)) == [(0, 30, 100)]
+}
+
 fn level_is(target: Int) -> Rules<Bool> {
   Rules {
     ordered: [Rule { when: [field("level").equal_to(constant(target))], outcome: true }],
