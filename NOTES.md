@@ -5,8 +5,8 @@ None.
 
 ## Rules that must always hold
 1. The timeline says, at every tick that I asked about, what evaluating the rules at that tick would say: the outcome of the first rule that holds.
-2. If I sleep until the next change, I miss nothing. If I give no last tick and I'm told that there is none, the outcome never changes.
-3. I'm never woken for nothing: the outcome at a change differs from the one just before it.
+2. If I sleep until the next change, I miss nothing. If I give no last tick and I'm told that there is none, the outcome never differs from the one at the tick that I asked from.
+3. I'm never woken for nothing: the outcome at a change differs from the one just before it, wherever two outcomes that equal a third also equal each other.
 4. An equality that falls between two ticks never fires. A field that stops on a limit is still on it at the next tick, so that equality does.
 5. A field moves at exactly the rates that I gave, unless a limit holds it, and a change never alters its past.
 6. A misspelled field, or one that has no value yet, is refused and never guessed. So are its spill and its shortfall.

@@ -137,12 +137,18 @@ The time taken depends on the rules, changes and crossings, and not on the numbe
 
 Write a rule's comparisons in any order, since that only decides which field a refusal names. One that stays false is soon found wherever it stands, and its rule then costs about as little as that comparison would alone.
 
+### Outcomes that are equal within a tolerance
+The next change is judged against the outcome at the tick that you ask from, and a span against its own first tick. So a change is only sure to differ from the tick before it where two outcomes that equal a third also equal each other, as they do with an ordinary `==`.
+
+Say that prices are equal within a cent, and run 100, 101, 102. Asked from the 100, the next change is the 102, though it equals the 101 just before it. Asked from the 101, there is none. If they run 100, 101, 99, there is none from the 100, though the 99 differs from the 101.
+
 ## What's proved
 - Each of the six comparisons, from `below` to `above`, means what it says, between any two fields, constants or totals. A field's totals are its spill and its shortfall.
 - Direct evaluation gives the outcome of the first rule that holds, on the fields' exact values and totals.
 - A timeline covers the ticks asked for, with no gap or overlap, and agrees with direct evaluation at every one. Neighboring spans have different outcomes.
-- The next change is the earliest tick with a different outcome. It's never after the last tick that you gave. If there is none, the outcome stays the same through that tick, or through the largest Int if you gave none.
-- The order of a rule's comparisons never alters an outcome, a next change or a timeline.
+- The next change is the earliest tick whose outcome differs from that at the tick asked from. It's never after the last tick that you gave. If there is none, the outcome stays the same through that tick, or through the largest Int if you gave none.
+- Where two outcomes that equal a third also equal each other, a change differs from the tick before it, and so does the start of each span after the first.
+- The order of a rule's comparisons never alters an outcome, a next change or a timeline. That's proved for outcomes that are text, and tested for a variant.
 - A new outcome is only reported when a different rule or `otherwise` takes over, even if the outcome holds a NaN.
 - An equality holds at just the ticks at which its sides are exactly equal, so one that falls between two ticks never fires, and one that falls on a tick isn't missed. That goes for two fields too, whatever changes they've had.
 - A quantity follows the values, rates, deliveries and limits that it was given and hasn't dropped, in the order given, and `value_at`, `spill_at` and `shortfall_at` round down. A change, overriding or not, leaves every tick before its own as it was.
@@ -159,6 +165,7 @@ The claims are beside the code, and the laws about several calls are in proved.s
 ### Where the proofs stop
 - Each call is proved here for a few types of outcome, including one that holds a float and whose `==` obeys none of the usual laws. Your own release doesn't prove the rules above again for your type, unless a claim of yours relies on them.
 - The proofs rely on the claims of Stet's `big` and std, and are about calls that return. They don't rule out running out of memory.
+- `must not panic` also covers your outcome's own `==`, which `next_change` and `timeline` call. Stet refuses one that may panic, or that compares a recursive type, since it could run out of stack.
 - They say nothing of how long a call takes. Speed is measured by bench/main.stet, and test/scale.stet only notices a large slowdown.
 
 ## What's tested
@@ -169,7 +176,7 @@ Only tested are how the time grows, the failures' messages and the defaults of `
 | tests/model.tests | All three calls and the readings, against a model that steps a tick at a time. It has limits, deliveries, totals, fields that start at different ticks or are missing, and changes that come out of order or override others. |
 | tests/large.tests | The same calls with numbers of any size, against a model that finds crossings by bisection. |
 | tests/examples.tests, tests/limits.tests, tests/overriding.tests, core/*.tests | Cases worked out by hand. |
-| test/scale.stet | The answers for up to 100,000 rules, 20,000 comparisons in one rule and a million changes, deliveries or overriding changes, for a year of questions about the coming day, and for a comparison that stays false anywhere in its rule, each within a limit on CPU time. |
+| test/scale.stet | The answers for up to 100,000 rules, 20,000 comparisons in one rule and a million changes, deliveries or overriding changes, for a year of questions about the coming day, for readings taken in place between questions, and for a comparison that stays false anywhere in its rule, each within a limit on CPU time. |
 | test/import.sh | That a new project can add the package, release the examples above and one whose outcomes are floats, and get their output. Also that it can release every call under `must not panic`. |
 
 `stet prove --thorough` checks the proofs, and `stet test --thorough --scripts` runs all of these.

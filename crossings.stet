@@ -210,7 +210,8 @@ pub fn Rules.next_change(
 }
 
 // Lists the outcomes from the tick `from` through the tick `through`, in order, with one span for
-// each stretch of the same outcome. The list is empty if `through` is before `from`.
+// each stretch of the same outcome. A span lasts while the outcome equals the one at its own first
+// tick. The list is empty if `through` is before `from`.
 pub fn Rules.timeline(
   self,
   fields: Fields,
