@@ -197,7 +197,6 @@ proof fn a_timeline_is_unique(
   claim a == b
 
   if a.size > 1 and b.size > 1 {
-    prove a[0] == b[0]
     a_timeline_is_unique(rules, fields, a[1..], b[1..], a[1].first, through)
   }
 }
