@@ -158,7 +158,7 @@ Say that prices are equal within a cent, and run 100, 101, 102. Asked from the 1
 - Both totals start at 0 and never fall. A new value is cut to the nearer limit, and alters neither.
 - An ordinary change is refused with `OutOfOrder` exactly when it's dated before the latest one, or before the start, and an overriding one exactly when it's before the start. Limits that are in order are refused with `FloorAboveCeiling` exactly when their floor is above their ceiling. No other change is refused. A refusal gives the two ticks or limits at fault, and alters and drops nothing.
 - A question is refused exactly when a rule names a field that has no value at its first tick. The refusal names the first such field, as `UnknownField` if it wasn't given, and otherwise as `NotStarted` with its start.
-- `next_change` and `timeline` never loop forever. No call panics, so a program that says `must not panic` can make all of them.
+- `next_change` and `timeline` never loop forever. Nothing inside the package can panic, and a program that says `must not panic` can make every call.
 
 The claims are beside the code, and the laws about several calls are in proved.stet.
 
